@@ -1,0 +1,3 @@
+# flamediff
+
+Compares two profiles of folded stacks, from before and after a slowdown.

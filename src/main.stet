@@ -1,0 +1,77 @@
+// The command line, the files and the exit codes. The other modules only compute.
+import cli
+import io
+import system
+import ./counts { Side }
+import ./folded
+import ./profiles { Comparison, Tally }
+
+// Compares two profiles, in which each line is a folded stack such as "main;parse;lex 12".
+data Options {
+  before: cli.FileOrDash,  // the profile from before the slowdown, or - for standard input
+  after: cli.FileOrDash,   // the profile from after it, or - for standard input
+}
+
+Options is cli.Cli { before as "BEFORE", after as "AFTER" }
+
+// Each holds the message for the user.
+type Failure = bad_profile(Text) | cannot_start(Text) | write_failed(Text)
+
+fn Options.input(self, side: Side) -> read cli.FileOrDash {
+  match side {
+    :before => @before
+    :after => @after
+  }
+}
+
+fn read_profile(edit tally: Tally, side: Side, input: cli.FileOrDash) {
+  var line_number = 0
+  io.reader_or_stdin(input.path()).each_line(bytes => {
+    line_number += 1
+    if folded.parse_line(bytes.utf8_lossy()) is some(line) {
+      tally.add(side, line.frames, line.count)
+    }
+  }) catch e {
+    place = "{input.text()}:{line_number}"
+    fail match e {
+      folded.BadLine(problem) => Failure.bad_profile("{place}: {problem.message}")
+      profiles.TooManySamples(_) =>
+        Failure.bad_profile("{place}: the counts add up to over 2^63 - 1")
+      io.Error(reason) => Failure.cannot_start("{reason}")
+    }
+  }
+}
+
+fn read_profiles(options: Options) -> Comparison {
+  if options.before.file() is none and options.after.file() is none {
+    fail Failure.cannot_start("only one profile can come from standard input")
+  }
+
+  var tally = Tally()
+  for side in Side.all { read_profile(edit tally, side, options.input(side)) }
+  tally.finish() catch e {
+    fail Failure.bad_profile("{options.input(e.side).text()}: the profile has no samples")
+  }
+}
+
+fn run(options: Options) {
+  totals = read_profiles(options).totals
+  summary =
+    "{totals.before.with_noun("sample", "samples")} before, {totals.after.with_commas()} after\n"
+  io.with_stdout(add => add(summary)) catch e { fail Failure.write_failed("{e}") }
+}
+
+fn main() -> u8 {
+  options = cli.read<Options>("flamediff") catch e { return cli.report(e) }
+  run(options) catch failure {
+    (exit_code, message) = match failure {
+      :bad_profile(message) => (u8(1), message)
+      :cannot_start(message) => (u8(2), message)
+      :write_failed(message) => (u8(3), message)
+    }
+
+    return io.report(exit_code, "flamediff: {system.unquoted_line(message)}")
+  }
+
+  0
+}

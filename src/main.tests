@@ -1,0 +1,47 @@
+// These tests run the real main on a simulated machine.
+import server/scenarios { CommandResult, run_command, write_file }
+
+const before = "main 10\nmain;parse 30\nmain;render 50\nmain;cache 10\n"
+const after = "main 20\nmain;parse 60\nmain;parse;regex 820\nmain;render 100\n"
+
+fn with_tool(scene: fn()) {
+  scenarios.run(main, autostart: false, files: [("before", before), ("after", after)], scene)
+}
+
+fn refusal(exit_code: u8, message: Str) -> CommandResult {
+  CommandResult { exit_code, stderr: "flamediff: {message}\n" }
+}
+
+test "either profile can come from standard input" with scenarios {
+  with_tool(() => {
+    expected = run_command("before after")
+    expect expected.exit_code == 0 and expected.stdout.contains("100 samples before, 1,000 after")
+    expect run_command("- after", input: before) == expected
+    expect run_command("before -", input: after) == expected
+    expect run_command("- -") == refusal(2, "only one profile can come from standard input")
+  })
+}
+
+test "a byte-order mark, CR LF, blank lines and invalid UTF-8 are accepted" with scenarios {
+  with_tool(() => {
+    write_file("odd", concat(["\u{feff}a 1\r\n\r\nb", [0xff], " 2"]))
+    write_file("plain", "a 1\nb\u{fffd} 2\n")
+    expect run_command("odd after") == run_command("plain after")
+  })
+}
+
+test "a bad profile is refused, with its name and line" with scenarios {
+  with_tool(() => {
+    write_file("bad", "a 1\n\nb 1.5\n")
+    expect run_command("before bad")
+      == refusal(1, "bad:3: the count has to be a whole number, from 0 to 2^63 - 1")
+
+    write_file("huge", "a 9223372036854775807\nb 1\n")
+    expect run_command("huge after") == refusal(1, "huge:2: the counts add up to over 2^63 - 1")
+
+    write_file("empty", each("", "a 0\n"))
+    expect run_command("empty after") == refusal(1, "empty: the profile has no samples")
+    expect run_command("before empty") == refusal(1, "empty: the profile has no samples")
+    expect run_command("before gone") == refusal(2, "\"gone\": no such file or folder")
+  })
+}

@@ -1,0 +1,24 @@
+test "repeated stacks add up, and the result is sorted" {
+  var tally = Tally()
+  tally.add(:before, ["main", "b"], 1)
+  tally.add(:before, ["main", "b"], 2)
+  tally.add(:after, ["main", "b"], 4)
+  tally.add(:after, ["main", "a"], 5)
+  tally.add(:after, ["main", "never sampled"], 0)
+  tally.add(:before, ["main"], 6)
+
+  comparison = tally.finish()
+  expect comparison.totals == Totals { before: 9, after: 9 }
+  expect comparison.stacks == [
+    Stack { frames: ["main"], counts: Counts { before: 6 } },
+    Stack { frames: ["main", "a"], counts: Counts { after: 5 } },
+    Stack { frames: ["main", "b"], counts: Counts { before: 3, after: 4 } },
+  ]
+}
+
+test "each run's total has to fit in an Int" {
+  var tally = Tally()
+  tally.add(:before, ["a"], Int.max_value())
+  tally.add(:after, ["a"], Int.max_value())
+  expect tally.add(each(Side.all), ["b"], 1) fails TooManySamples {}
+}
