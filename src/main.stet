@@ -5,6 +5,7 @@ import system
 import ./counts { Side }
 import ./folded
 import ./profiles { Comparison, Tally }
+import ./recursion
 
 // Compares two profiles, in which each line is a folded stack such as "main;parse;lex 12".
 data Options {
@@ -29,7 +30,7 @@ fn read_profile(edit tally: Tally, side: Side, input: cli.FileOrDash) {
   io.reader_or_stdin(input.path()).each_line(bytes => {
     line_number += 1
     if folded.parse_line(bytes.utf8_lossy()) is some(line) {
-      tally.add(side, line.frames, line.count)
+      tally.add(side, recursion.fold(line.frames), line.count)
     }
   }) catch e {
     place = "{input.text()}:{line_number}"

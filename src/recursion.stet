@@ -1,0 +1,84 @@
+// Folds recursion, so that samples taken at different depths of it land in the same box.
+//
+// A run of calls that repeats straight away is kept once: a;a;a becomes a, and a;b;a;b;c becomes
+// a;b;c. It would be simpler to jump back to a function whenever it's seen again, but that drops
+// the calls in between, and they needn't be recursion at all, as in next;auth;next;handler.
+import ./folded { Frames }
+
+// Whether the `period` frames just before `end` repeat the `period` frames before them.
+spec fn repeats(frames: [Text], end: Int, period: Int) -> Bool {
+  0 < period
+    and 2 * period <= end <= frames.size
+    and frames[end - 2 * period..end - period] == frames[end - period..end]
+}
+
+spec fn has_no_repeat(frames: [Text]) -> Bool {
+  every end in 0..=frames.size {
+    every period in 1..=end { not repeats(frames, end, period) }
+  }
+}
+
+spec fn calls(frames: [Text], caller: Text, callee: Text) -> Bool {
+  any at in 1..frames.size { frames[at - 1] == caller and frames[at] == callee }
+}
+
+pub fn fold(frames: Frames) -> Frames {
+  // The samples stay with the function that was running.
+  claim result.last() == frames.last()
+
+  // No function is hidden, and no call is invented.
+  claim every name in frames { result.has(name) }
+  claim every at in 1..result.size { calls(frames, result[at - 1], result[at]) }
+
+  // All of the recursion is folded, and a stack that has none is left alone.
+  claim has_no_repeat(result)
+  claim if has_no_repeat(frames) { result == frames }
+
+  var kept = List<Text>()
+  for done, name in frames {
+    invariant kept.last() == frames[..done].last()
+    invariant every at in 0..done { kept.has(frames[at]) }
+    invariant every at in 1..kept.size { calls(frames, kept[at - 1], kept[at]) }
+    invariant has_no_repeat(kept)
+    invariant if has_no_repeat(frames) { kept == frames[..done] }
+
+    kept.push(name)
+    if repeat_at_end(kept) is some(period) {
+      prove if has_no_repeat(frames) { kept == frames[..done + 1] }
+      prove if has_no_repeat(frames) { repeats(frames, done + 1, period) }
+      kept.truncate(kept.size - period)
+    }
+  }
+
+  kept
+}
+
+// Returns the length of the shortest run of frames that comes twice at the end.
+fn repeat_at_end(frames: [Text]) -> Size? {
+  claim if result is some(period) { repeats(frames, frames.size, period) }
+  claim if result is none {
+    every period in 1..=frames.size { not repeats(frames, frames.size, period) }
+  }
+
+  end = frames.size
+  for period in 1..end / 2 + 1 {
+    if frames[end - 2 * period..end - period] == frames[end - period..] { return period }
+  }
+
+  none
+}
+
+// Each letter is a function.
+table Example | stack: Str  | expected: Str {
+  plain       | "abc"       | "abc"
+  direct      | "abbbbc"    | "abc"
+  mutual      | "abcbcbcd"  | "abcd"
+  half_way    | "abcbcb"    | "abcb"
+  nested      | "aabbaabbc" | "abc"
+  no_repeat   | "abaca"     | "abaca"
+}
+
+test "a run of calls that repeats is kept once" {
+  example = each(Example.all)
+  expect fold(example.stack.chars.map(letter => "{letter}")).join("") == example.expected
+}
