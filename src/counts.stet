@@ -12,3 +12,35 @@ pub fn Counts.plus(self, other: Counts) -> Counts {
 
 // The number of samples in the whole of each run. Every share is a fraction of one of these.
 pub data Totals { before: Int, after: Int } where before > 0 and after > 0
+
+// Whether `after` samples are a larger share of their run than `before` samples were of theirs.
+pub spec fn Totals.share_rose(self, before: Int, after: Int) -> Bool {
+  after * @before > before * @after
+}
+
+// The change in share, in units of 1 / (@before * @after). It's a whole number so that equal shares
+// give exactly 0, with no rounding to be mistaken for a change.
+pub fn Totals.growth(self, counts: Counts) -> i128 {
+  claim result == counts.after * @before - counts.before * @after
+
+  i128(counts.after) * @before - i128(counts.before) * @after
+}
+
+// The change in share, from -1 to 1. It's rounded, so it's only for showing.
+pub fn Totals.share_change(self, counts: Counts) -> F64 {
+  F64(@growth(counts)) / (F64(@before) * F64(@after))
+}
+
+// Whether sampling alone could explain the change, by a two-proportion z-test. The bar is three
+// standard errors and not the usual two, because a profile has many functions to be unlucky with.
+pub fn Totals.may_be_noise(self, counts: Counts) -> Bool {
+  pooled = (F64(counts.before) + F64(counts.after)) / (F64(@before) + F64(@after))
+  variance = pooled * (1.0 - pooled) * (1.0 / F64(@before) + 1.0 / F64(@after))
+  @share_change(counts).powi(2) <= 9.0 * variance
+}
+
+test "a change counts as real from three standard errors" {
+  totals = Totals { before: 1000, after: 1000 }
+  expect totals.may_be_noise(Counts { before: 100, after: 143 })
+  expect not totals.may_be_noise(Counts { before: 100, after: 144 })
+}

@@ -6,14 +6,16 @@ import ./counts { Side }
 import ./folded
 import ./profiles { Comparison, Tally }
 import ./recursion
+import ./report
 
 // Compares two profiles, in which each line is a folded stack such as "main;parse;lex 12".
 data Options {
   before: cli.FileOrDash,  // the profile from before the slowdown, or - for standard input
   after: cli.FileOrDash,   // the profile from after it, or - for standard input
+  top: Size = 10,          // how many culprits to list
 }
 
-Options is cli.Cli { before as "BEFORE", after as "AFTER" }
+Options is cli.Cli { before as "BEFORE", after as "AFTER", top as "-n --top N" }
 
 // Each holds the message for the user.
 type Failure = bad_profile(Text) | cannot_start(Text) | write_failed(Text)
@@ -56,9 +58,7 @@ fn read_profiles(options: Options) -> Comparison {
 }
 
 fn run(options: Options) {
-  totals = read_profiles(options).totals
-  summary =
-    "{totals.before.with_noun("sample", "samples")} before, {totals.after.with_commas()} after\n"
+  summary = report.Report(read_profiles(options), options.top).text()
   io.with_stdout(add => add(summary)) catch e { fail Failure.write_failed("{e}") }
 }
 

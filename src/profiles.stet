@@ -4,6 +4,18 @@ import ./folded { Frames }
 
 pub data Stack { frames: Frames, counts: Counts }
 
+// The function that was running, to which these samples belong.
+pub fn Stack.running(self) -> Str { @frames[@frames.size - 1] }
+
+pub spec fn Stack.rose(self, totals: Totals) -> Bool {
+  totals.share_rose(@counts.before, @counts.after)
+}
+
+// Whether it's the same share of both runs.
+pub spec fn Stack.is_steady(self, totals: Totals) -> Bool {
+  @counts.after * totals.before == @counts.before * totals.after
+}
+
 // Each stack appears once, and they're sorted, so those that begin alike are neighbors.
 pub type Comparison { pub readonly stacks: List<Stack>, pub readonly totals: Totals }
   claim @totals.before == @stacks.sum(stack => stack.counts.before)

@@ -1,0 +1,101 @@
+// Ranks the functions whose share of the run grew.
+//
+// A function is judged by its own samples, which are those in which it was the one running, added
+// up over all of its callers. Time in what it calls never counts against it.
+import ./counts { Counts, Totals }
+import ./profiles { Comparison, Stack }
+
+pub data Culprit { name: Text, own: Counts }
+
+spec fn own_before(stacks: [Stack], name: Str) -> Int {
+  stacks.sum(stack => if stack.frames.last() == name { stack.counts.before } else { 0 })
+}
+
+spec fn own_after(stacks: [Stack], name: Str) -> Int {
+  stacks.sum(stack => if stack.frames.last() == name { stack.counts.after } else { 0 })
+}
+
+spec fn own_share_rose(comparison: Comparison, name: Str) -> Bool {
+  comparison.totals.share_rose(
+    own_before(comparison.stacks, name),
+    own_after(comparison.stacks, name),
+  )
+}
+
+// Puts the largest growth first. Ties go by name.
+pub fn rank(comparison: Comparison) -> List<Culprit> {
+  // The culprits are exactly the functions whose own share rose.
+  claim every culprit in result { own_share_rose(comparison, culprit.name) }
+  claim every name: Text {
+    if own_share_rose(comparison, name) { result.any(culprit => culprit.name == name) }
+  }
+
+  claim every culprit in result {
+    culprit.own.before == own_before(comparison.stacks, culprit.name)
+      and culprit.own.after == own_after(comparison.stacks, culprit.name)
+  }
+
+  claim every at in 1..result.size {
+    comparison.totals.growth(result[at - 1].own) >= comparison.totals.growth(result[at].own)
+  }
+
+  totals = comparison.totals
+  var culprits = List<Culprit>()
+  for name, own in own_samples(comparison.stacks) {
+    if totals.growth(own) > 0 { culprits.push(Culprit { name, own }) }
+  }
+
+  culprits.sort_by(culprit => (-totals.growth(culprit.own), culprit.name[..]))
+  culprits
+}
+
+fn own_samples(stacks: [Stack]) -> Map<Text, Counts> {
+  claim every name: Text {
+    own = result.get(name) else Counts {}
+    own.before == own_before(stacks, name) and own.after == own_after(stacks, name)
+  }
+
+  var by_name = Map<Text, Counts>()
+  for done, stack in stacks {
+    invariant every name: Text {
+      own = by_name.get(name) else Counts {}
+      own.before == own_before(stacks[..done], name)
+        and own.after == own_after(stacks[..done], name)
+    }
+
+    edit own = by_name.get_or_insert(stack.running(), Counts {})
+    own = own.plus(stack.counts)
+  }
+
+  by_name
+}
+
+// However much the functions that it calls have grown, a function isn't blamed unless a stack in
+// which it was the one running has.
+pub proof fn a_caller_is_never_blamed(comparison: Comparison, caller: Text) {
+  require every stack in comparison.stacks {
+    stack.frames.last() != caller or not stack.rose(comparison.totals)
+  }
+
+  claim every culprit in rank(comparison) { culprit.name != caller }
+
+  no_rise_adds_up(comparison.stacks, comparison.totals, caller)
+}
+
+pub proof fn same_proportions_have_no_culprit(comparison: Comparison) {
+  require every stack in comparison.stacks { stack.is_steady(comparison.totals) }
+
+  claim rank(comparison).size == 0
+
+  if rank(comparison).first() is some(culprit) {
+    a_caller_is_never_blamed(comparison, culprit.name)
+  }
+}
+
+proof fn no_rise_adds_up(stacks: [Stack], totals: Totals, name: Text) {
+  require every stack in stacks { stack.frames.last() != name or not stack.rose(totals) }
+
+  claim not totals.share_rose(own_before(stacks, name), own_after(stacks, name))
+
+  if stacks.size > 0 { no_rise_adds_up(stacks[..stacks.size - 1], totals, name) }
+}

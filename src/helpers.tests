@@ -1,0 +1,14 @@
+// Builds comparisons for the other modules' tests.
+import ./profiles { Comparison, Tally }
+
+// Each row is a stack such as "main;parse", with its count before and after.
+pub fn compare(rows: [(Str, Int, Int)]) -> Comparison {
+  var tally = Tally()
+  for (stack, before, after) in rows {
+    frames: List<Text> = stack.split(';').map(name => "{name}")
+    tally.add(:before, frames, before)
+    tally.add(:after, frames, after)
+  }
+
+  tally.finish()
+}
