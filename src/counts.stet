@@ -18,6 +18,11 @@ pub spec fn Totals.share_rose(self, before: Int, after: Int) -> Bool {
   after * @before > before * @after
 }
 
+// Whether they're the same share of both runs.
+pub spec fn Totals.is_steady(self, counts: Counts) -> Bool {
+  counts.after * @before == counts.before * @after
+}
+
 // The change in share, in units of 1 / (@before * @after). It's a whole number so that equal shares
 // give exactly 0, with no rounding to be mistaken for a change.
 pub fn Totals.growth(self, counts: Counts) -> i128 {
@@ -29,6 +34,12 @@ pub fn Totals.growth(self, counts: Counts) -> i128 {
 // The change in share, from -1 to 1. It's rounded, so it's only for showing.
 pub fn Totals.share_change(self, counts: Counts) -> F64 {
   F64(@growth(counts)) / (F64(@before) * F64(@after))
+}
+
+// How much of the graph's width these samples take, from 0 to 1. Each run counts for half, however
+// long it was, so a call that's in only one of them still has a width.
+pub fn Totals.width(self, counts: Counts) -> F64 {
+  (F64(counts.before) / F64(@before) + F64(counts.after) / F64(@after)) / 2.0
 }
 
 // Whether sampling alone could explain the change, by a two-proportion z-test. The bar is three

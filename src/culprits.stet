@@ -83,7 +83,7 @@ pub proof fn a_caller_is_never_blamed(comparison: Comparison, caller: Text) {
 }
 
 pub proof fn same_proportions_have_no_culprit(comparison: Comparison) {
-  require every stack in comparison.stacks { stack.is_steady(comparison.totals) }
+  require every stack in comparison.stacks { comparison.totals.is_steady(stack.counts) }
 
   claim rank(comparison).size == 0
 

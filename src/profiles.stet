@@ -11,9 +11,13 @@ pub spec fn Stack.rose(self, totals: Totals) -> Bool {
   totals.share_rose(@counts.before, @counts.after)
 }
 
-// Whether it's the same share of both runs.
-pub spec fn Stack.is_steady(self, totals: Totals) -> Bool {
-  @counts.after * totals.before == @counts.before * totals.after
+pub fn total_of(stacks: [Stack]) -> Counts {
+  claim result.before == stacks.sum(stack => stack.counts.before)
+  claim result.after == stacks.sum(stack => stack.counts.after)
+
+  var total = Counts {}
+  for stack in stacks { total = total.plus(stack.counts) }
+  total
 }
 
 // Each stack appears once, and they're sorted, so those that begin alike are neighbors.

@@ -1,0 +1,135 @@
+// The tree of boxes that the graph draws, with the children that are too small to see merged.
+import ./counts { Counts, Totals }
+import ./profiles { Comparison, Stack, total_of }
+
+// `merged` stands for that many tiny children of one caller, and all that they call.
+pub type Label = all | function(Text) | merged(Size)
+
+pub type FlameBox {
+  pub readonly label: Label,
+  pub readonly own: Counts,
+  pub readonly total: Counts,
+  pub readonly children: List<FlameBox>,
+}
+  // A box's count is exactly its own samples plus its children's.
+  claim @total.before == @own.before + @children.sum(child => child.total.before)
+  claim @total.after == @own.after + @children.sum(child => child.total.after)
+
+// Whether this box and all that rest on it take the same share of both runs.
+spec fn FlameBox.is_steady(self, totals: Totals) -> Bool {
+  totals.is_steady(@own)
+    and totals.is_steady(@total)
+    and every child in @children { child.is_steady(totals) }
+}
+
+// Whether this box, or one that rests on it, shows growth in the own samples of function `name`.
+spec fn FlameBox.blames(self, name: Text, totals: Totals) -> Bool {
+  (@label == :function(name) and totals.share_rose(@own.before, @own.after))
+    or any child in @children { child.blames(name, totals) }
+}
+
+spec fn never_rose_in(stacks: [Stack], name: Text, totals: Totals) -> Bool {
+  every stack in stacks { stack.frames.last() != name or not stack.rose(totals) }
+}
+
+spec fn are_steady(stacks: [Stack], totals: Totals) -> Bool {
+  every stack in stacks { totals.is_steady(stack.counts) }
+}
+
+// A stack's samples are a box's own only if the stack ends there.
+spec fn own_part(stack: Stack, depth: Int) -> Counts {
+  if stack.frames.size == depth { stack.counts } else { Counts {} }
+}
+
+// Returns the box at the bottom. `min_width` is a fraction of the graph's width.
+pub fn build(comparison: Comparison, min_width: F64) -> FlameBox {
+  // No sample is lost or counted twice.
+  claim result.total.before == comparison.totals.before
+  claim result.total.after == comparison.totals.after
+
+  // Profiles with identical proportions show no change.
+  claim if are_steady(comparison.stacks, comparison.totals) { result.is_steady(comparison.totals) }
+
+  // A caller is never blamed for growth that belongs wholly to what it calls.
+  claim every name: Text {
+    if never_rose_in(comparison.stacks, name, comparison.totals) {
+      not result.blames(name, comparison.totals)
+    }
+  }
+
+  box_of(:all, comparison.stacks, 0, comparison.totals, min_width)
+}
+
+// `stacks` are those that pass through the box, which stands for their first `depth` frames.
+fn box_of(label: Label, stacks: [Stack], depth: Size, totals: Totals, min_width: F64) -> FlameBox {
+  proved require every stack in stacks { stack.frames.size >= depth }
+  proved require if label is :function(name) {
+    depth > 0 and every stack in stacks { stack.frames[depth - 1] == name }
+  }
+
+  claim result.total.before == stacks.sum(stack => stack.counts.before)
+  claim result.total.after == stacks.sum(stack => stack.counts.after)
+  claim result.own.before == stacks.sum(stack => own_part(stack, depth).before)
+  claim result.own.after == stacks.sum(stack => own_part(stack, depth).after)
+  claim if are_steady(stacks, totals) { result.is_steady(totals) }
+  claim every name: Text {
+    if never_rose_in(stacks, name, totals) { not result.blames(name, totals) }
+  }
+
+  var own = Counts {}, children = List<FlameBox>(), tiny = Counts {}, tiny_count: Size = 0
+  groups = stacks.chunks_by(stack => stack.frames.get(depth))
+  for done, group in groups {
+    invariant own.before + tiny.before + children.sum(child => child.total.before)
+      == groups[..done].sum(each => each.sum(stack => stack.counts.before))
+    invariant own.after + tiny.after + children.sum(child => child.total.after)
+      == groups[..done].sum(each => each.sum(stack => stack.counts.after))
+    invariant own.before
+      == groups[..done].sum(each => each.sum(stack => own_part(stack, depth).before))
+    invariant own.after
+      == groups[..done].sum(each => each.sum(stack => own_part(stack, depth).after))
+    invariant if tiny_count == 0 { tiny == Counts {} }
+    invariant if are_steady(stacks, totals) {
+      totals.is_steady(own)
+        and totals.is_steady(tiny)
+        and every child in children { child.is_steady(totals) }
+    }
+
+    invariant every name: Text {
+      if never_rose_in(stacks, name, totals) {
+        not (label == :function(name) and totals.share_rose(own.before, own.after))
+          and every child in children { not child.blames(name, totals) }
+      }
+    }
+
+    counts = total_of(group)
+    proof shares_add_up(group, totals)
+    match group[0].frames.get(depth) {
+      none => own = own.plus(counts)
+      some(_) if totals.width(counts) < min_width => {
+        tiny = tiny.plus(counts)
+        tiny_count += 1
+      }
+      some(callee) => children.push(box_of(:function(callee), group, depth + 1, totals, min_width))
+    }
+  }
+
+  if tiny_count > 0 {
+    children.push(FlameBox { label: :merged(tiny_count), own: tiny, total: tiny, children: [] })
+  }
+
+  proof sum_by_pieces(stacks, groups, stack => stack.counts.before)
+  proof sum_by_pieces(stacks, groups, stack => stack.counts.after)
+  proof sum_by_pieces(stacks, groups, stack => own_part(stack, depth).before)
+  proof sum_by_pieces(stacks, groups, stack => own_part(stack, depth).after)
+  proof shares_add_up(stacks, totals)
+  FlameBox { label, own, total: total_of(stacks), children }
+}
+
+proof fn shares_add_up(stacks: [Stack], totals: Totals) {
+  spec before = stacks.sum(stack => stack.counts.before)
+  spec after = stacks.sum(stack => stack.counts.after)
+  claim if are_steady(stacks, totals) { after * totals.before == before * totals.after }
+  claim if stacks.all(stack => not stack.rose(totals)) { not totals.share_rose(before, after) }
+
+  if stacks.size > 0 { shares_add_up(stacks[..stacks.size - 1], totals) }
+}
