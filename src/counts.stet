@@ -31,6 +31,13 @@ pub fn Totals.growth(self, counts: Counts) -> i128 {
   i128(counts.after) * @before - i128(counts.before) * @after
 }
 
+pub fn Totals.share(self, counts: Counts, side: Side) -> F64 {
+  match side {
+    :before => F64(counts.before) / F64(@before)
+    :after => F64(counts.after) / F64(@after)
+  }
+}
+
 // The change in share, from -1 to 1. It's rounded, so it's only for showing.
 pub fn Totals.share_change(self, counts: Counts) -> F64 {
   F64(@growth(counts)) / (F64(@before) * F64(@after))
@@ -39,7 +46,7 @@ pub fn Totals.share_change(self, counts: Counts) -> F64 {
 // How much of the graph's width these samples take, from 0 to 1. Each run counts for half, however
 // long it was, so a call that's in only one of them still has a width.
 pub fn Totals.width(self, counts: Counts) -> F64 {
-  (F64(counts.before) / F64(@before) + F64(counts.after) / F64(@after)) / 2.0
+  (@share(counts, :before) + @share(counts, :after)) / 2.0
 }
 
 // Whether sampling alone could explain the change, by a two-proportion z-test. The bar is three
