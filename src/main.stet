@@ -4,18 +4,31 @@ import io
 import system
 import ./counts { Side }
 import ./folded
+import ./picture
 import ./profiles { Comparison, Tally }
 import ./recursion
-import ./report
+import ./report { Report }
 
-// Compares two profiles, in which each line is a folded stack such as "main;parse;lex 12".
+// Merges two profiles into one flame graph, as SVG, and ranks the functions whose share grew. Each
+// line of a profile is a folded stack and its count, such as "main;parse;lex 12".
 data Options {
   before: cli.FileOrDash,  // the profile from before the slowdown, or - for standard input
-  after: cli.FileOrDash,   // the profile from after it, or - for standard input
-  top: Size = 10,          // how many culprits to list
+  after: cli.FileOrDash,  // the profile from after it, or - for standard input
+  out: cli.File?,  // save the SVG here, and print the ranking in its place
+  top: Size = 10,  // how many culprits to list
+  title: Text = "Before and after",  // the picture's heading
+  width: picture.Width = 1200,  // the picture's width
+  min_width: Size = 4,  // merge boxes that are narrower than this, or none if it's 0
 }
 
-Options is cli.Cli { before as "BEFORE", after as "AFTER", top as "-n --top N" }
+Options is cli.Cli {
+  before as "BEFORE",
+  after as "AFTER",
+  out as "-o --out FILE",
+  top as "-n --top N",
+  width as "--width PIXELS",
+  min_width as "--min-width PIXELS"
+}
 
 // Each holds the message for the user.
 type Failure = bad_profile(Text) | cannot_start(Text) | write_failed(Text)
@@ -57,9 +70,37 @@ fn read_profiles(options: Options) -> Comparison {
   }
 }
 
+fn refuse_to_overwrite_input(options: Options) {
+  out = options.out else return
+  for side in Side.all {
+    input = options.input(side).file() else continue
+    is_input = io.is_same_file(input.path(), out.path()) catch e {
+      fail Failure.cannot_start("{e}")
+    }
+
+    if is_input {
+      fail Failure.cannot_start("{out.text()}: the output would replace a profile")
+    }
+  }
+}
+
 fn run(options: Options) {
-  summary = report.Report(read_profiles(options), options.top).text()
-  io.with_stdout(add => add(summary)) catch e { fail Failure.write_failed("{e}") }
+  refuse_to_overwrite_input(options)
+  comparison = read_profiles(options)
+  report = Report(comparison, options.top)
+  settings = picture.Settings {
+    title: options.title,
+    width: options.width,
+    min_box_width: options.min_width,
+  }
+
+  svg = picture.draw(comparison, report, settings)
+  {
+    io.save_or_print(options.out?.path(), add => add(svg))
+    if options.out is not none { io.with_stdout(add => add(report.text())) }
+  } catch e {
+    fail Failure.write_failed("{e}")
+  }
 }
 
 fn main() -> u8 {

@@ -1,5 +1,5 @@
 // These tests run the real main on a simulated machine.
-import server/scenarios { CommandResult, run_command, write_file }
+import server/scenarios { CommandResult, read_file, run_command, write_file }
 
 const before = "main 10\nmain;parse 30\nmain;render 50\nmain;cache 10\n"
 const after = "main 20\nmain;parse 60\nmain;parse;regex 820\nmain;render 100\n"
@@ -43,5 +43,47 @@ test "a bad profile is refused, with its name and line" with scenarios {
     expect run_command("empty after") == refusal(1, "empty: the profile has no samples")
     expect run_command("before empty") == refusal(1, "empty: the profile has no samples")
     expect run_command("before gone") == refusal(2, "\"gone\": no such file or folder")
+  })
+}
+
+test "the picture is printed, or else it's saved and the ranking is printed" with scenarios {
+  with_tool(() => {
+    printed = run_command("before after").stdout
+    expect printed.starts_with("<svg ") and printed.ends_with("</svg>\n")
+
+    saving = run_command("before after -o out.svg")
+    expect saving.exit_code == 0 and saving.stdout.contains("1  +82.00 pts")
+    expect read_file("out.svg") == printed
+  })
+}
+
+test "a failed run leaves the profiles and the last picture alone" with scenarios {
+  with_tool(() => {
+    expect run_command("before after -o ./after")
+      == refusal(2, "./after: the output would replace a profile")
+    expect read_file("after") == after
+
+    write_file("out.svg", "old")
+    expect run_command("- after -o out.svg", input: "bad").exit_code == 1
+    expect read_file("out.svg") == "old"
+    expect run_command("before after -o nowhere/out.svg").exit_code == 3
+  })
+}
+
+test "the options shape the picture" with scenarios {
+  with_tool(() => {
+    svg = run_command("before after --width 2000 --min-width 200 --title v2").stdout
+    expect svg.contains(`width="2000"`) and svg.contains(">v2</text>")
+    expect svg.contains("<title>(1 small call)") and not svg.contains("<title>cache\n")
+    expect run_command("before after {each("--width 899", "--min-width=-1", "--top=-1")}").exit_code
+      == 2
+  })
+}
+
+test "a name can't add markup, or a character that XML forbids" with scenarios {
+  with_tool(() => {
+    svg = run_command("before -", input: "</title><script>&\u{1} 1").stdout
+    expect svg.contains("&lt;/title&gt;&lt;script&gt;&amp;\u{fffd}")
+    expect not svg.contains("<script") and not svg.has(1)
   })
 }

@@ -17,6 +17,12 @@ pub fn change(counts: Counts, totals: Totals) -> Text {
   if points < 0.01 { "{sign}<0.01 pts" } else { "{sign}{points.to_fixed(2)} pts" }
 }
 
+pub fn samples(counts: Counts, totals: Totals) -> Text {
+  before = "{counts.before.with_commas()} ({percent(counts.before, totals.before)})"
+  after = "{counts.after.with_commas()} ({percent(counts.after, totals.after)})"
+  "{before} → {after}, {change(counts, totals)}"
+}
+
 pub fn run_lengths(totals: Totals) -> Text {
   "{totals.before.with_noun("sample", "samples")} before, {totals.after.with_commas()} after"
 }

@@ -20,8 +20,11 @@ expect_text() {
 
 printf 'main;parse 3\nmain;render 1\n' > before
 printf 'main;parse 3\nmain;render 5\n' > after
+expect_exit 0 "$PROGRAM" before after -o graph.svg
+expect_text out '1  +37.50 pts  25.00%  62.50%  render'
+
 expect_exit 0 "$PROGRAM" before after
-expect_text out '4 samples before, 8 after'
+cmp out graph.svg
 
 expect_exit 2 "$PROGRAM" before missing
 expect_text err 'no such file or folder'

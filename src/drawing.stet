@@ -1,0 +1,21 @@
+// What the parts of the picture have in common.
+import printf
+import unicode
+
+// The font is monospaced, at 12 pixels, so a text's width is known without measuring it.
+pub const char_width = 7.3
+pub const margin = 20
+
+pub fn pixels(length: F64) -> Text { length.to_fixed(2) }
+
+// Shortens `text` until it's at most `room` pixels wide.
+pub fn fit(text: Str, room: F64) -> Text {
+  unicode.truncate(printf.replace_control_chars(text), columns_in(room))
+}
+
+fn columns_in(room: F64) -> Int {
+  (room / char_width).floor().to_int_clamped(0, Int.max_value())
+}
+
+expect fit("render", 44.0) == "render" and fit("render", 43.0) == "rend…"
+expect fit("日本語", 40.0) == "日本…" and fit("a\tb", 40.0) == "a\u{fffd}b"

@@ -1,0 +1,71 @@
+// Lays out the boxes, and draws them.
+import markup
+import ./boxes { FlameBox }
+import ./counts { Counts, Totals }
+import ./drawing { fit, margin, pixels }
+import ./shades
+import ./wording
+
+const row_height = 20
+const label_padding = 4.0
+
+// `left` is all of the samples to the box's left. Its edges come from those exact counts, so
+// rounding can't build up along a row, or push a child past the edge of its caller.
+data Placed { box: read FlameBox, row: Size, left: Counts }
+
+pub type Graph { boxes: List<Placed>, rows: Size, totals: Totals, width: Int }
+
+// `width` is in pixels.
+pub fn Graph.new(root: FlameBox, totals: Totals, width: Int) -> Graph {
+  var boxes = List<Placed>(), rows: Size = 0
+  var waiting: List<Placed> = [Placed { box: root, row: 0, left: Counts {} }]
+  while waiting.pop() is some(placed) {
+    var left = placed.left
+    for child in placed.box.children {
+      waiting.push(Placed { box: child, row: placed.row + 1, left })
+      left = left.plus(child.total)
+    }
+
+    rows = max(rows, placed.row + 1)
+    boxes.push(placed)
+  }
+
+  Graph { boxes, rows, totals, width }
+}
+
+pub fn Graph.height(self) -> Int { @rows * row_height }
+
+pub fn Graph.draw(self, top: Int) -> List<Html> { @boxes.map(placed => @draw_box(placed, top)) }
+
+fn Graph.draw_box(self, placed: Placed, top: Int) -> Html {
+  box = placed.box
+  x = F64(margin) + @totals.width(placed.left) * F64(@width)
+  y = top + @height() - (placed.row + 1) * row_height
+  width = @totals.width(box.total) * F64(@width)
+  shade = shades.shade_of(box, @totals)
+
+  room = width - 2.0 * label_padding
+  label: Html = if room < 3.0 * drawing.char_width {
+    ""
+  } else {
+    "<text x='{pixels(x + label_padding)}' y='{y + 14}' fill='{shade.ink}'>{fit(name_of(box), room)}</text>"
+  }
+
+  """
+    <g class="box"><title>{tooltip(box, @totals)}</title>
+    <rect x="{pixels(x)}" y="{y}" width="{pixels(width)}" height="{row_height}" rx="2" fill="{shade.fill}"/>{label}</g>
+
+    """
+}
+
+fn name_of(box: FlameBox) -> Text {
+  match box.label {
+    :all => "all"
+    :function(name) => name
+    :merged(count) => "({count.with_noun("small call", "small calls")})"
+  }
+}
+
+fn tooltip(box: FlameBox, totals: Totals) -> Text {
+  "{name_of(box)}\ntotal: {wording.samples(box.total, totals)}\nown: {wording.samples(box.own, totals)}"
+}

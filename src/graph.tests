@@ -1,0 +1,34 @@
+import ./boxes
+import ./helpers { compare }
+
+// Draws a graph that's 1,000 pixels wide, and returns the markup of each box.
+fn drawn(rows: [(Str, Int, Int)]) -> List<Text> {
+  comparison = compare(rows)
+  root = boxes.build(comparison, 0.0)
+  Graph(root, comparison.totals, 1000).draw(0).map(box => "{box.text()}")
+}
+
+fn box_named(drawn_boxes: [Text], name: Str) -> Text {
+  drawn_boxes.first_where(box => box.contains("<title>{name}\n")) else panic("no box for {name}")
+}
+
+test "a box rests on its caller, and each run counts for half of its width" {
+  all = drawn([("main", 1, 100), ("main;a", 6, 200), ("main;b", 3, 700)])
+  expect box_named(all, "all").contains(`x="20.00" y="40" width="1000.00"`)
+  expect box_named(all, "main").contains(`x="20.00" y="20" width="1000.00"`)
+  expect box_named(all, "a").contains(`x="20.00" y="0" width="400.00"`)
+  expect box_named(all, "b").contains(`x="420.00" y="0" width="500.00"`)
+}
+
+test "a tooltip has the exact counts" {
+  expect box_named(drawn([("main", 1, 100), ("main;a", 9, 1900)]), "main").contains("""
+    total: 10 (100.00%) → 2,000 (100.00%), no change
+    own: 1 (10.00%) → 100 (5.00%), -5.00 pts</title>
+    """)
+}
+
+test "a label is cut to fit its box, or left out" {
+  all = drawn([("a_long_name", 5, 5), ("narrow", 2, 2), ("rest", 93, 93)])
+  expect box_named(all, "a_long_name").contains(">a_lo…</text>")
+  expect not box_named(all, "narrow").contains("<text")
+}
