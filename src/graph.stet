@@ -44,6 +44,9 @@ fn Graph.draw_box(self, placed: Placed, top: Int) -> Html {
   width = @totals.width(box.total) * F64(@width)
   shade = shades.shade_of(box, @totals)
 
+  // The style sheet draws a vanished box hatched, in place of its shade.
+  class = if box.total.has_vanished() { "box vanished" } else { "box" }
+
   room = width - 2.0 * label_padding
   label: Html = if room < 3.0 * drawing.char_width {
     ""
@@ -52,7 +55,7 @@ fn Graph.draw_box(self, placed: Placed, top: Int) -> Html {
   }
 
   """
-    <g class="box"><title>{tooltip(box, @totals)}</title>
+    <g class="{class}"><title>{tooltip(box, @totals)}</title>
     <rect x="{pixels(x)}" y="{y}" width="{pixels(width)}" height="{row_height}" rx="2" fill="{shade.fill}"/>{label}</g>
 
     """
@@ -67,5 +70,13 @@ fn name_of(box: FlameBox) -> Text {
 }
 
 fn tooltip(box: FlameBox, totals: Totals) -> Text {
-  "{name_of(box)}\ntotal: {wording.samples(box.total, totals)}\nown: {wording.samples(box.own, totals)}"
+  remark = if box.total.has_vanished() {
+    " (vanished)"
+  } else if box.total.before == 0 {
+    " (new)"
+  } else {
+    ""
+  }
+
+  "{name_of(box)}{remark}\ntotal: {wording.samples(box.total, totals)}\nown: {wording.samples(box.own, totals)}"
 }

@@ -32,3 +32,10 @@ test "a label is cut to fit its box, or left out" {
   expect box_named(all, "a_long_name").contains(">a_lo…</text>")
   expect not box_named(all, "narrow").contains("<text")
 }
+
+test "a vanished call keeps its place, and is marked" {
+  all = drawn([("gone", 4, 0), ("kept", 6, 1), ("later", 0, 1)])
+  gone = box_named(all, "gone (vanished)")
+  expect gone.contains(`class="box vanished"`) and gone.contains(`x="20.00" y="0" width="200.00"`)
+  expect box_named(all, each("kept", "later (new)")).contains(`class="box"`)
+}

@@ -15,7 +15,7 @@ data Options {
   before: cli.FileOrDash,  // the profile from before the slowdown, or - for standard input
   after: cli.FileOrDash,  // the profile from after it, or - for standard input
   out: cli.File?,  // save the SVG here, and print the ranking in its place
-  top: Size = 10,  // how many culprits to list
+  top: Size = 10,  // how many culprits and vanished calls to list
   title: Text = "Before and after",  // the picture's heading
   width: picture.Width = 1200,  // the picture's width
   min_width: Size = 4,  // merge boxes that are narrower than this, or none if it's 0

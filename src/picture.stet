@@ -43,10 +43,13 @@ fn heading(report: Report, settings: Settings) -> Html {
 
 fn legend() -> Html {
   left = margin + 134
+  right = left + Shade.all.size * 24
   swatches = Shade.all.map(shade => swatch(left + Int(shade) * 24, shade))
   """
     <text class="note" x="{margin}" y="84">Own share: shrank</text>
-    {swatches}<text class="note" x="{left + Shade.all.size * 24 + 8}" y="84">grew</text>
+    {swatches}<text class="note" x="{right + 8}" y="84">grew</text>
+    <g class="vanished"><rect x="{right + 70}" y="73" width="23" height="14" rx="2"/></g>
+    <text class="note" x="{right + 101}" y="84">vanished</text>
 
     """
 }

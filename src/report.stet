@@ -2,15 +2,23 @@
 import unicode
 import ./counts { Totals }
 import ./culprits { Culprit }
-import ./profiles { Comparison, Stack }
+import ./profiles { Comparison }
+import ./vanished { VanishedCall, vanished_calls }
 import ./wording
 
 // `callers` leads to the place where the culprit grew most.
 pub data Finding { culprit: Culprit, callers: List<Text>, may_be_noise: Bool }
 
-pub data Report { totals: Totals, findings: List<Finding>, culprit_count: Size }
+// The counts include those that were left off the lists.
+pub data Report {
+  totals: Totals,
+  findings: List<Finding>,
+  culprit_count: Size,
+  vanished: List<VanishedCall>,
+  vanished_count: Size,
+}
 
-// Keeps the first `top` culprits.
+// Keeps the first `top` culprits, and as many vanished calls.
 pub fn Report.new(comparison: Comparison, top: Size) -> Report {
   totals = comparison.totals
   ranked = culprits.rank(comparison)
@@ -24,7 +32,14 @@ pub fn Report.new(comparison: Comparison, top: Size) -> Report {
     }
   })
 
-  Report { totals, findings, culprit_count: ranked.size }
+  gone = vanished_calls(comparison)
+  Report {
+    totals,
+    findings,
+    culprit_count: ranked.size,
+    vanished: gone.first_items(top),
+    vanished_count: gone.size,
+  }
 }
 
 // For each function, the position of the stack that grew most among those that it was running in.
@@ -44,6 +59,10 @@ pub fn Report.culprits_heading(self) -> Text {
   "Likely culprits, by growth in their own share{portion(@findings.size, @culprit_count)}"
 }
 
+pub fn Report.vanished_heading(self) -> Text {
+  "Vanished calls{portion(@vanished.size, @vanished_count)}"
+}
+
 fn portion(shown: Size, all: Size) -> Text {
   if shown == all { "" } else { " ({shown.with_commas()} of {all.with_commas()})" }
 }
@@ -51,6 +70,7 @@ fn portion(shown: Size, all: Size) -> Text {
 pub fn Report.text(self) -> Text {
   var text = "{wording.run_lengths(@totals)}\n\n{@culprits_heading()}\n"
   if @findings.size > 0 { text.add(@culprits_table()) }
+  if @vanished.size > 0 { text.add("\n{@vanished_heading()}\n{@vanished_table()}") }
   text
 }
 
@@ -68,4 +88,17 @@ fn Report.culprits_table(self) -> Text {
   }
 
   unicode.format_table(rows, [:right, :right, :right, :right])
+}
+
+fn Report.vanished_table(self) -> Text {
+  var rows: List<List<Text>> = [["before", "function", "was under"]]
+  for call in @vanished {
+    rows.push([
+      wording.percent(call.samples, @totals.before),
+      call.name,
+      wording.callers(call.callers),
+    ])
+  }
+
+  unicode.format_table(rows, [:right])
 }

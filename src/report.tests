@@ -32,3 +32,14 @@ test "identical proportions have no ranking" {
 test "a name can't send escape codes to the terminal" {
   expect not Report(compare([("a", 1, 0), ("\u{1b}[2J;\u{1b}[H", 0, 1)]), 10).text().has(0x1b)
 }
+
+test "the summary lists the largest vanished calls" {
+  text = Report(compare([("main;a", 1, 0), ("main;b", 3, 0), ("main", 6, 6)]), 1).text()
+  expect text.ends_with("""
+
+    Vanished calls (1 of 2)
+    before  function  was under
+    30.00%  b         main
+
+    """)
+}

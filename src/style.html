@@ -3,5 +3,10 @@ text { font-family: "DejaVu Sans Mono", Menlo, Consolas, monospace; font-size: 1
 .title { font-size: 18px; font-weight: bold; fill: #1f2328 }
 .note { fill: #59636e }
 .box rect { stroke: #ffffff; stroke-width: 0.8 }
+.vanished rect { fill: url(#hatch); stroke: #8f9bb3; stroke-dasharray: 3 2 }
+.vanished text { fill: #4a5570; font-style: italic }
 .box:hover rect { stroke: #1f2328 }
 </style>
+<pattern id="hatch" width="6" height="6" patternUnits="userSpaceOnUse" patternTransform="rotate(45)">
+<rect width="6" height="6" fill="#ffffff"/><rect width="2" height="6" fill="#d5ddee"/>
+</pattern>

@@ -1,0 +1,22 @@
+import ./helpers { compare }
+
+test "a vanished call is listed once, with all that it called" {
+  comparison = compare([
+    ("main;a;sort", 1, 0),
+    ("main;a;wait", 1, 1),
+    ("main;b;sort", 0, 7),
+    ("main;cache", 2, 0),
+    ("main;cache;hash", 3, 0),
+    ("timer", 1, 0),
+  ])
+
+  expect vanished_calls(comparison) == [
+    VanishedCall { name: "cache", callers: ["main"], samples: 5 },
+    VanishedCall { name: "sort", callers: ["main", "a"], samples: 1 },
+    VanishedCall { name: "timer", callers: [], samples: 1 },
+  ]
+}
+
+test "a call hasn't vanished while anything that it calls is sampled" {
+  expect vanished_calls(compare([("main", 5, 0), ("main;work", 0, 5)])) == []
+}
