@@ -13,9 +13,15 @@ pub fn fit(text: Str, room: F64) -> Text {
   unicode.truncate(printf.replace_control_chars(text), columns_in(room))
 }
 
+// Like `fit`, but keeps the end.
+pub fn fit_end(text: Str, room: F64) -> Text {
+  unicode.truncate_start(printf.replace_control_chars(text), columns_in(room))
+}
+
 fn columns_in(room: F64) -> Int {
   (room / char_width).floor().to_int_clamped(0, Int.max_value())
 }
 
 expect fit("render", 44.0) == "render" and fit("render", 43.0) == "rend…"
+expect fit_end("render", 43.0) == "…nder"
 expect fit("日本語", 40.0) == "日本…" and fit("a\tb", 40.0) == "a\u{fffd}b"

@@ -74,7 +74,10 @@ test "the options shape the picture" with scenarios {
   with_tool(() => {
     svg = run_command("before after --width 2000 --min-width 200 --title v2").stdout
     expect svg.contains(`width="2000"`) and svg.contains(">v2</text>")
-    expect svg.contains("<title>(1 small call)") and not svg.contains("<title>cache")
+    expect svg.contains("<title>(1 small call)") and not svg.contains("<title>cache (vanished)")
+
+    // A vanished call is still listed when its box has been merged.
+    expect svg.contains("<g class=\"lost\"><title>cache\n")
     expect run_command("before after {each("--width 899", "--min-width=-1", "--top=-1")}").exit_code
       == 2
   })

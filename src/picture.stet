@@ -1,4 +1,4 @@
-// The whole SVG image: a heading, a legend and the graph.
+// The whole SVG image: a heading, a legend, the graph and the tables.
 import markup
 import ./boxes
 import ./drawing { fit, margin }
@@ -6,6 +6,7 @@ import ./graph { Graph }
 import ./profiles { Comparison }
 import ./report { Report }
 import ./shades { Shade }
+import ./tables
 import ./wording
 
 // In pixels. The legend and the tables need the least width, and viewers refuse huge images.
@@ -20,12 +21,13 @@ pub fn draw(comparison: Comparison, report: Report, settings: Settings) -> Text 
   graph_width = settings.width - 2 * margin
   root = boxes.build(comparison, F64(settings.min_box_width) / F64(graph_width))
   graph = Graph(root, comparison.totals, graph_width)
-  height = graph_top + graph.height() + margin
+  lists = tables.draw(report, graph_top + graph.height(), settings.width)
+  height = lists.y + margin
 
   image: Html = """
     <svg xmlns="http://www.w3.org/2000/svg" width="{settings.width}" height="{height}" viewBox="0 0 {settings.width} {height}">
     {style}<rect width="100%" height="100%" fill="#ffffff"/>
-    {heading(report, settings)}{legend()}{graph.draw(graph_top)}</svg>
+    {heading(report, settings)}{legend()}{graph.draw(graph_top)}{lists.lines}</svg>
 
     """
   image.xml()

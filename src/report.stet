@@ -9,6 +9,11 @@ import ./wording
 // `callers` leads to the place where the culprit grew most.
 pub data Finding { culprit: Culprit, callers: List<Text>, may_be_noise: Bool }
 
+// What goes after the culprit's name.
+pub fn Finding.remark(self) -> Str {
+  if @may_be_noise { " (may be noise)" } else { "" }
+}
+
 // The counts include those that were left off the lists.
 pub data Report {
   totals: Totals,
@@ -76,14 +81,15 @@ pub fn Report.text(self) -> Text {
 
 fn Report.culprits_table(self) -> Text {
   var rows: List<List<Text>> = [["#", "change", "before", "after", "function", "grew most under"]]
-  for at, Finding { culprit, callers, may_be_noise } in @findings {
+  for at, finding in @findings {
+    culprit = finding.culprit
     rows.push([
       "{at + 1}",
       wording.change(culprit.own, @totals),
       wording.percent(culprit.own.before, @totals.before),
       wording.percent(culprit.own.after, @totals.after),
-      if may_be_noise { "{culprit.name} (may be noise)" } else { culprit.name },
-      wording.callers(callers),
+      "{culprit.name}{finding.remark()}",
+      wording.callers(finding.callers),
     ])
   }
 

@@ -1,6 +1,8 @@
 <style>
 text { font-family: "DejaVu Sans Mono", Menlo, Consolas, monospace; font-size: 12px }
 .title { font-size: 18px; font-weight: bold; fill: #1f2328 }
+.heading { font-size: 14px; font-weight: bold; fill: #1f2328 }
+.number { text-anchor: end }
 .note { fill: #59636e }
 .box rect { stroke: #ffffff; stroke-width: 0.8 }
 .vanished rect { fill: url(#hatch); stroke: #8f9bb3; stroke-dasharray: 3 2 }

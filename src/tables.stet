@@ -1,0 +1,118 @@
+// The lists of culprits and vanished calls, which go below the graph.
+import markup
+import ./counts { Counts, Totals }
+import ./drawing { fit, fit_end, margin, pixels }
+import ./report { Finding, Report }
+import ./shades { Shade }
+import ./vanished { VanishedCall }
+import ./wording
+
+const line_height = 20
+
+// Where the columns that have a fixed width are. Numbers are aligned on the right.
+const rank_end = 48
+const bar_start = 58
+const bar_length = 90.0
+const change_end = 240
+const before_end = 306
+const after_end = 372
+const name_start = 392
+
+// Collects markup from the top down. `y` is the baseline of the last line.
+pub type Tables { pub readonly lines: List<Html>, pub readonly y: Int, totals: Totals, width: Int }
+
+// `width` is the whole picture's.
+pub fn draw(report: Report, top: Int, width: Int) -> Tables {
+  var tables = Tables { lines: [], y: top, totals: report.totals, width }
+  tables.add_heading(report.culprits_heading())
+  if report.findings.first() is some(first) {
+    tables.add_column_names("grew most under")
+    for at, finding in report.findings { tables.add_finding(at + 1, finding, first) }
+  }
+
+  if report.vanished.size > 0 {
+    tables.add_heading(report.vanished_heading())
+    tables.add_column_names("was under")
+    for call in report.vanished { tables.add_vanished(call) }
+  }
+
+  tables
+}
+
+fn Tables.add_heading(edit self, heading: Str) {
+  @y += 2 * line_height
+  @lines.push("<text class='heading' x='{margin}' y='{@y}'>{heading}</text>\n")
+}
+
+fn Tables.add_column_names(edit self, last: Str) {
+  @y += line_height
+  cells = @cells(Row {
+    change: "change",
+    before: "before",
+    after: "after",
+    name: "function",
+    callers: last,
+  })
+
+  @lines.push("<g class='note'>{cells}</g>\n")
+}
+
+// The bar's length is in proportion to that of the `first` finding.
+fn Tables.add_finding(edit self, rank: Int, finding: Finding, first: Finding) {
+  @y += line_height
+  culprit = finding.culprit
+  length = bar_length * @totals.share_change(culprit.own) / @totals.share_change(first.culprit.own)
+  shade = if finding.may_be_noise { Shade.grew } else { Shade.grew_most }
+  cells = @cells(Row {
+    change: wording.change(culprit.own, @totals),
+    before: wording.percent(culprit.own.before, @totals.before),
+    after: wording.percent(culprit.own.after, @totals.after),
+    name: culprit.name,
+    remark: finding.remark(),
+    callers: wording.callers(finding.callers),
+  })
+
+  @lines.push("""
+    <g class="culprit"><title>{culprit.name}
+    own: {wording.samples(culprit.own, @totals)}</title>
+    <text class="number" x="{rank_end}" y="{@y}">#{rank}</text>
+    <rect x="{bar_start}" y="{@y - 10}" width="{pixels(length)}" height="12" fill="{shade.fill}"/>
+    {cells}</g>
+
+    """)
+}
+
+fn Tables.add_vanished(edit self, call: VanishedCall) {
+  @y += line_height
+  total = Counts { before: call.samples }
+  cells = @cells(Row {
+    change: wording.change(total, @totals),
+    before: wording.percent(total.before, @totals.before),
+    after: wording.percent(total.after, @totals.after),
+    name: call.name,
+    callers: wording.callers(call.callers),
+  })
+
+  @lines.push("""
+    <g class="lost"><title>{call.name}
+    total: {wording.samples(total, @totals)}</title>
+    {cells}</g>
+
+    """)
+}
+
+// A long `name` is cut short, but the `remark` after it never is.
+data Row { change: Text, before: Text, after: Text, name: Text, remark: Text = "", callers: Text }
+
+// The name and the callers share the width that the numbers leave.
+fn Tables.cells(self, row: Row) -> Html {
+  half = (@width - margin - name_start) / 2
+  name_room = F64(half - margin) - F64(row.remark.size) * drawing.char_width
+  """
+    <text class="number" x="{change_end}" y="{@y}">{row.change}</text>
+    <text class="number" x="{before_end}" y="{@y}">{row.before}</text>
+    <text class="number" x="{after_end}" y="{@y}">{row.after}</text>
+    <text x="{name_start}" y="{@y}">{fit(row.name, name_room)}<tspan class="note">{row.remark}</tspan></text>
+    <text class="note" x="{name_start + half}" y="{@y}">{fit_end(row.callers, F64(half))}</text>
+    """
+}

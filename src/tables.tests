@@ -1,0 +1,25 @@
+import ./helpers { compare }
+
+fn drawn(rows: [(Str, Int, Int)]) -> List<Text> {
+  draw(Report(compare(rows), 10), 0, 900).lines.map(line => "{line.text()}")
+}
+
+fn has_all(line: Str, parts: [Str]) -> Bool { parts.all(part => line.contains(part)) }
+
+test "the culprits come in order, with bars in proportion, and then the vanished calls" {
+  lines = drawn([("m;a", 100, 300), ("m;b", 100, 500), ("m;c", 600, 0), ("m", 200, 200)])
+  expect lines.size == 7
+  expect has_all(lines[2], [">#1<", `width="90.00"`, ">+40.00 pts<", ">10.00%<", ">50.00%<", ">b<"])
+  expect has_all(lines[3], [">#2<", `width="45.00"`, ">+20.00 pts<", ">a<", ">m<"])
+  expect has_all(lines[6], [">-60.00 pts<", ">60.00%<", ">0%<", ">c<", ">m<"])
+}
+
+test "a long name doesn't push out the warning about noise" {
+  lines = drawn([("x".repeat(99), 10, 11), ("y", 10, 9)])
+  expect has_all(lines[2], ["x…<", "> (may be noise)<"])
+}
+
+test "with no change there's only a line that says so" {
+  [line] = drawn([("a", 1, 2)]) else panic("expected one line")
+  expect line.contains("own share grew")
+}
