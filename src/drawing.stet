@@ -18,7 +18,7 @@ pub fn fit_end(text: Str, room: F64) -> Text {
   unicode.truncate_start(printf.replace_control_chars(text), columns_in(room))
 }
 
-fn columns_in(room: F64) -> Int {
+pub fn columns_in(room: F64) -> Int {
   (room / char_width).floor().to_int_clamped(0, Int.max_value())
 }
 

@@ -3,7 +3,7 @@ import markup
 import ./boxes { FlameBox }
 import ./counts { Counts, Totals }
 import ./drawing { fit, margin, pixels }
-import ./shades
+import ./shades { Shade }
 import ./wording
 
 const row_height = 20
@@ -35,9 +35,12 @@ pub fn Graph.new(root: FlameBox, totals: Totals, width: Int) -> Graph {
 
 pub fn Graph.height(self) -> Int { @rows * row_height }
 
-pub fn Graph.draw(self, top: Int) -> List<Html> { @boxes.map(placed => @draw_box(placed, top)) }
+// `ranks` has each listed culprit's place in the ranking.
+pub fn Graph.draw(self, top: Int, ranks: Map<Text, Int>) -> List<Html> {
+  @boxes.map(placed => @draw_box(placed, top, ranks))
+}
 
-fn Graph.draw_box(self, placed: Placed, top: Int) -> Html {
+fn Graph.draw_box(self, placed: Placed, top: Int, ranks: Map<Text, Int>) -> Html {
   box = placed.box
   x = F64(margin) + @totals.width(placed.left) * F64(@width)
   y = top + @height() - (placed.row + 1) * row_height
@@ -47,11 +50,11 @@ fn Graph.draw_box(self, placed: Placed, top: Int) -> Html {
   // The style sheet draws a vanished box hatched, in place of its shade.
   class = if box.total.has_vanished() { "box vanished" } else { "box" }
 
-  room = width - 2.0 * label_padding
-  label: Html = if room < 3.0 * drawing.char_width {
+  text = label_text(name_of(box), rank_of(box, shade, ranks), width - label_padding - 1.0)
+  label: Html = if text.is_empty() {
     ""
   } else {
-    "<text x='{pixels(x + label_padding)}' y='{y + 14}' fill='{shade.ink}'>{fit(name_of(box), room)}</text>"
+    "<text x='{pixels(x + label_padding)}' y='{y + 14}' fill='{shade.ink}'>{text}</text>"
   }
 
   """
@@ -59,6 +62,20 @@ fn Graph.draw_box(self, placed: Placed, top: Int) -> Html {
     <rect x="{pixels(x)}" y="{y}" width="{pixels(width)}" height="{row_height}" rx="2" fill="{shade.fill}"/>{label}</g>
 
     """
+}
+
+// A culprit's rank goes only on those of its boxes where it grew.
+fn rank_of(box: FlameBox, shade: Shade, ranks: Map<Text, Int>) -> Int? {
+  :function(name) = box.label else return none
+  if shade.direction > 0 { try ranks.get(name) } else { none }
+}
+
+// A rank is shown whole or not at all, and a name only if a few of its letters fit.
+fn label_text(name: Str, rank: Int?, room: F64) -> Text {
+  columns = drawing.columns_in(room)
+  mark = if rank is some(number) { "#{number}" } else { "" }
+  if columns >= mark.size + 3 { return fit("{mark} {name}".trim_start(), room) }
+  if columns >= mark.size { mark } else { "" }
 }
 
 fn name_of(box: FlameBox) -> Text {

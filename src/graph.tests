@@ -1,11 +1,13 @@
 import ./boxes
 import ./helpers { compare }
+import ./report { Report }
 
 // Draws a graph that's 1,000 pixels wide, and returns the markup of each box.
 fn drawn(rows: [(Str, Int, Int)]) -> List<Text> {
   comparison = compare(rows)
   root = boxes.build(comparison, 0.0)
-  Graph(root, comparison.totals, 1000).draw(0).map(box => "{box.text()}")
+  ranks = Report(comparison, 10).ranks()
+  Graph(root, comparison.totals, 1000).draw(0, ranks).map(box => "{box.text()}")
 }
 
 fn box_named(drawn_boxes: [Text], name: Str) -> Text {
@@ -29,7 +31,7 @@ test "a tooltip has the exact counts" {
 
 test "a label is cut to fit its box, or left out" {
   all = drawn([("a_long_name", 5, 5), ("narrow", 2, 2), ("rest", 93, 93)])
-  expect box_named(all, "a_long_name").contains(">a_lo…</text>")
+  expect box_named(all, "a_long_name").contains(">a_lon…</text>")
   expect not box_named(all, "narrow").contains("<text")
 }
 
@@ -39,3 +41,12 @@ test "a vanished call keeps its place, and is marked" {
   expect gone.contains(`class="box vanished"`) and gone.contains(`x="20.00" y="0" width="200.00"`)
   expect box_named(all, each("kept", "later (new)")).contains(`class="box"`)
 }
+
+test "a culprit's rank is on the boxes where it grew" {
+  all = drawn([("a;alloc", 10, 50), ("b;alloc", 20, 10), ("tiny", 1, 3), ("c", 69, 37)])
+  expect all.count(box => box.contains(">#1 alloc</text>")) == 1
+  expect all.count(box => box.contains(">alloc</text>")) == 1
+  expect box_named(all, "tiny").contains(">#2</text>")
+}
+
+expect label_text("sort", 12, 20.0) == ""

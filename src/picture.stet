@@ -27,7 +27,7 @@ pub fn draw(comparison: Comparison, report: Report, settings: Settings) -> Text 
   image: Html = """
     <svg xmlns="http://www.w3.org/2000/svg" width="{settings.width}" height="{height}" viewBox="0 0 {settings.width} {height}">
     {style}<rect width="100%" height="100%" fill="#ffffff"/>
-    {heading(report, settings)}{legend()}{graph.draw(graph_top)}{lists.lines}</svg>
+    {heading(report, settings)}{legend()}{graph.draw(graph_top, report.ranks())}{lists.lines}</svg>
 
     """
   image.xml()

@@ -59,6 +59,13 @@ fn worst_stacks(comparison: Comparison) -> Map<Text, Int> {
   worst
 }
 
+// Each listed culprit's place, counting from 1.
+pub fn Report.ranks(self) -> Map<Text, Int> {
+  var ranks = Map<Text, Int>()
+  for at, finding in @findings { ranks[finding.culprit.name] = at + 1 }
+  ranks
+}
+
 pub fn Report.culprits_heading(self) -> Text {
   if @culprit_count == 0 { return "No function's own share grew" }
   "Likely culprits, by growth in their own share{portion(@findings.size, @culprit_count)}"
