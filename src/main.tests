@@ -90,3 +90,21 @@ test "a name can't add markup, or a character that XML forbids" with scenarios {
     expect not svg.contains("<script") and not svg.has(1)
   })
 }
+
+test "a damaged profile is drawn or refused, and never crashes" (position: u16, new_byte: u8?)
+    with scenarios {
+  var damaged = copy "main;é;é 12\r\n\nmain;f(a, b) 9223372036854775000\n".bytes
+  at = Int(position) % damaged.size
+  if new_byte is some(byte) { damaged[at] = byte } else { damaged.truncate(at) }
+  with_tool(() => {
+    write_file("damaged", damaged)
+    run = run_command("before damaged")
+    if run.exit_code == 0 {
+      expect run.stdout.ends_with("</svg>\n")
+    } else {
+      expect run.exit_code == 1
+        and run.stdout == ""
+        and run.stderr.starts_with("flamediff: damaged:")
+    }
+  })
+}

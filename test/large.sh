@@ -1,0 +1,46 @@
+#!/bin/sh
+# Runs the built program, $PROGRAM, on profiles that are large in each way that one can be.
+set -eu
+
+# Compares the files before and after, and checks which function is ranked first.
+expect_culprit() {
+  culprit=$1
+  shift
+  "$PROGRAM" before after -o graph.svg "$@" > out
+  grep -q "^ *1 .*  $culprit " out || { echo "expected $culprit first, but got: $(cat out)"; exit 1; }
+}
+
+# 100,000 stacks that are 30 calls deep.
+awk 'BEGIN {
+  srand(1)
+  for (line = 0; line < 100000; line++) {
+    for (depth = 0; depth < 30; depth++) printf "module::step_%d_%d;", depth, rand() * rand() * 3
+    print "leaf_" line % 500, 1 + line % 9
+  }
+}' > before
+{ cat before; echo 'module::step_0_0;slow 5000'; } > after
+expect_culprit slow
+
+# One caller with 200,000 children, which are merged and then aren't.
+awk 'BEGIN { for (line = 0; line < 200000; line++) print "main;f" line, 1 }' > before
+{ cat before; echo 'main;f7 1'; } > after
+expect_culprit f7
+grep -q '(200,000 small calls)' graph.svg
+expect_culprit f7 --min-width 0
+test "$(grep -c 'class="box"' graph.svg)" = 200002
+
+# Recursion that's a million calls deep.
+echo 'main 1' > before
+awk 'BEGIN { for (depth = 0; depth < 500000; depth++) printf "even;odd;"; print "base 1" }' > after
+expect_culprit base
+test "$(grep -c 'class="box' graph.svg)" = 5
+
+# 20,000 different functions in one stack, which can't be folded.
+awk 'BEGIN { for (depth = 0; depth < 20000; depth++) printf "f%d;", depth; print "top 1" }' > after
+expect_culprit top
+
+# The largest counts.
+echo 'a 9223372036854775807' > before
+echo 'b 9223372036854775807' > after
+expect_culprit b
+grep -qF '+100.00 pts' out
