@@ -84,8 +84,9 @@ pub fn Tally.finish(take self) -> Comparison {
   if @total.before == 0 { fail NoSamples { side: :before } }
   if @total.after == 0 { fail NoSamples { side: :after } }
 
+  // The frames are most of the program's memory, so they're moved and not copied.
   var stacks = List<Stack>()
-  for frames, counts in @by_stack { stacks.push(Stack { frames, counts }) }
+  for (frames, counts) in (take @by_stack).into_list() { stacks.push(Stack { frames, counts }) }
   stacks.sort_with((a, b) => a.frames < b.frames)
   Comparison { stacks, totals: Totals { before: @total.before, after: @total.after } }
 }
