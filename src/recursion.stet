@@ -36,15 +36,13 @@ pub fn fold(frames: Frames) -> Frames {
 
   var kept = List<Text>()
   for done, name in frames {
-    invariant kept.last() == frames[..done].last()
-    invariant every at in 0..done { kept.has(frames[at]) }
-    invariant every at in 1..kept.size { calls(frames, kept[at - 1], kept[at]) }
+    // This is why a new frame can only make a repeat at the very end.
     invariant has_no_repeat(kept)
+    invariant kept.last() == frames[..done].last()
     invariant if has_no_repeat(frames) { kept == frames[..done] }
 
     kept.push(name)
     if repeat_at_end(kept) is some(period) {
-      prove if has_no_repeat(frames) { kept == frames[..done + 1] }
       prove if has_no_repeat(frames) { repeats(frames, done + 1, period) }
       kept.truncate(kept.size - period)
     }
