@@ -19,3 +19,21 @@
 6. The function whose own share grew most is ranked first, however thinly it's spread over the graph.
 7. Every box rests on its caller and is as wide as its samples, and a call that vanished is still
    shown.
+
+## Other rules
+- A line's count is its last word, so names may have spaces. Space around a name is dropped, and
+  blank lines are skipped. There are no comment lines.
+- An empty name becomes `[unknown]`, and bytes that aren't UTF-8 become U+FFFD.
+- Lines with the same stack add up. A profile's counts have to add up to between 1 and 2^63 - 1.
+- Only a run of calls that repeats straight away is folded, so `next;auth;next;handler` is kept.
+- Children are in byte order of their names, and the merged box comes last. A single tiny child
+  becomes "(1 small call)" too. A merged box's own samples are all that it holds.
+- A color's strength is the change in own share, as a part of the whole box in the run where the box
+  is larger. It steps up at 10%, 30% and 55%.
+- Culprits that tie go by name. A culprit's rank is written on the boxes where it grew, if it fits.
+- A culprit is marked "may be noise" if its growth is within three standard errors. That takes each
+  count to be a number of samples, and doesn't change its rank.
+- A call has vanished if no stack after the slowdown begins with its chain of callers and itself. The
+  list has only the outermost such calls, largest first, and `--top` limits it too.
+- `-o` refuses to replace a profile that's named on the command line, and a run that fails before
+  the picture is complete leaves the old file as it was.
