@@ -2,31 +2,51 @@
 import ./boxes { FlameBox }
 import ./counts { Totals }
 
-// In the order of the legend. `direction` is the sign of the change that the shade shows.
-pub table Shade | direction: Int | fill: Str | ink: Str {
-  shrank_most   | -1             | "#2f6cb3" | "#ffffff"
-  shrank_much   | -1             | "#7fb0dd" | "#1f2328"
-  shrank        | -1             | "#b9d5ee" | "#1f2328"
-  shrank_little | -1             | "#dae4ee" | "#1f2328"
-  same          | 0              | "#e4e2de" | "#1f2328"
-  grew_little   | 1              | "#f3ddd2" | "#1f2328"
-  grew          | 1              | "#f9b896" | "#1f2328"
-  grew_much     | 1              | "#f2825a" | "#1f2328"
-  grew_most     | 1              | "#c92f24" | "#ffffff"
+// In the order of the legend. `direction` is the sign of the change that the shade shows, and
+// `strength` is how many steps it is from gray.
+pub table Shade | direction: Int | strength: Int | fill: Str | ink: Str {
+  shrank_most   | -1             | 4             | "#2f6cb3" | "#ffffff"
+  shrank_much   | -1             | 3             | "#7fb0dd" | "#1f2328"
+  shrank        | -1             | 2             | "#b9d5ee" | "#1f2328"
+  shrank_little | -1             | 1             | "#dae4ee" | "#1f2328"
+  same          | 0              | 0             | "#e4e2de" | "#1f2328"
+  grew_little   | 1              | 1             | "#f3ddd2" | "#1f2328"
+  grew          | 1              | 2             | "#f9b896" | "#1f2328"
+  grew_much     | 1              | 3             | "#f2825a" | "#1f2328"
+  grew_most     | 1              | 4             | "#c92f24" | "#ffffff"
+}
+
+// Whether the box's own share changed by at least `percent` of the whole box, in both runs.
+spec fn changed_by(box: FlameBox, totals: Totals, percent: Int) -> Bool {
+  growth = box.own.after * totals.before - box.own.before * totals.after
+  change = max(growth, -growth)
+  100 * change >= percent * (box.total.before * totals.after)
+    and 100 * change >= percent * (box.total.after * totals.before)
 }
 
 pub fn shade_of(box: FlameBox, totals: Totals) -> Shade {
   claim (result.direction > 0) == totals.share_rose(box.own.before, box.own.after)
   claim (result == :same) == totals.is_steady(box.own)
 
+  // The color steps up at exactly 10%, 30% and 55%.
+  claim if result != :same {
+    (result.strength >= 2) == changed_by(box, totals, 10)
+      and (result.strength >= 3) == changed_by(box, totals, 30)
+      and (result.strength >= 4) == changed_by(box, totals, 55)
+  }
+
   growth = totals.growth(box.own)
   if growth == 0 { return :same }
 
   // The change is measured against the whole box, in the run where that's larger. So a wide box
-  // isn't bright for a small change, and the amount of color follows the amount of time.
-  size = max(totals.share(box.total, :before), totals.share(box.total, :after))
-  strength = totals.share_change(box.own).abs() / size
-  shade_for(growth > 0, (strength * 100.0).to_int_clamped(0, 100))
+  // isn't bright for a small change, and the amount of color follows the amount of time. The size
+  // is in the same whole units as the growth, since a float can fall just short of a step.
+  size = max(i128(box.total.before) * totals.after, i128(box.total.after) * totals.before)
+  percent = growth.abs().mul_div(100, size, :floor) else panic("a box holds its own samples")
+  prove (percent >= 10) == (100 * growth.abs() >= 10 * size)
+  prove (percent >= 30) == (100 * growth.abs() >= 30 * size)
+  prove (percent >= 55) == (100 * growth.abs() >= 55 * size)
+  shade_for(growth > 0, Int(percent))
 }
 
 table shade_for(has_grown: Bool, percent: Int) -> Shade {

@@ -22,3 +22,23 @@ test "the larger a part of the box has changed, the stronger its color" {
     == [:shrank_little, :shrank, :shrank_much, :shrank_most]
   expect shade_of_caller((1, 10), (500, 500)) == :grew_little
 }
+
+test "a change of exactly 55% has the strongest color" {
+  comparison = compare([("a", 1, 47), ("a;b", 10, 3), ("c", 64, 450)])
+  expect shade_of(boxes.build(comparison, 0.0).children[0], comparison.totals) == :grew_most
+}
+
+test "one sample in the longest run decides a step" {
+  unit = Int.max_value() / 1000
+  (percent, below, reached) = each(
+    (10, Shade.shrank_little, Shade.shrank),
+    (30, Shade.shrank, Shade.shrank_much),
+    (55, Shade.shrank_much, Shade.shrank_most),
+  )
+
+  for (extra, expected) in [(0, reached), (1, below)] {
+    left = (100 - percent) * unit + extra
+    comparison = compare([("f", 100 * unit, left), ("rest", 900 * unit, 1000 * unit - left)])
+    expect shade_of(boxes.build(comparison, 0.0).children[0], comparison.totals) == expected
+  }
+}
