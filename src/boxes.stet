@@ -15,6 +15,25 @@ pub type FlameBox {
   claim @total.before == @own.before + @children.sum(child => child.total.before)
   claim @total.after == @own.after + @children.sum(child => child.total.after)
 
+// A child is merged if it's narrower than `pixels`, in a graph that's `graph_width` pixels wide.
+pub data MinWidth { pixels: Size, graph_width: Size }
+
+// A box's width is the average of its shares of the two runs.
+spec fn MinWidth.exceeds(self, before: Int, after: Int, totals: Totals) -> Bool {
+  (before * totals.after + after * totals.before) * @graph_width
+    < @pixels * (2 * totals.before * totals.after)
+}
+
+// This doesn't use `Totals.width`, whose float can fall just short of an exact number of pixels.
+fn is_tiny(counts: Counts, totals: Totals, min_width: MinWidth) -> Bool {
+  claim result == min_width.exceeds(counts.before, counts.after, totals)
+
+  part = i128(counts.before) * totals.after + i128(counts.after) * totals.before
+  whole = 2 * i128(totals.before) * totals.after
+  pixels = part.mul_div(min_width.graph_width, whole, :floor) else panic("a box fits in the graph")
+  pixels < min_width.pixels
+}
+
 // Whether this box and all that rest on it take the same share of both runs.
 spec fn FlameBox.is_steady(self, totals: Totals) -> Bool {
   totals.is_steady(@own)
@@ -41,8 +60,8 @@ spec fn own_part(stack: Stack, depth: Int) -> Counts {
   if stack.frames.size == depth { stack.counts } else { Counts {} }
 }
 
-// Returns the box at the bottom. `min_width` is a fraction of the graph's width.
-pub fn build(comparison: Comparison, min_width: F64) -> FlameBox {
+// Returns the box at the bottom.
+pub fn build(comparison: Comparison, min_width: MinWidth) -> FlameBox {
   // No sample is lost or counted twice.
   claim result.total.before == comparison.totals.before
   claim result.total.after == comparison.totals.after
@@ -61,7 +80,13 @@ pub fn build(comparison: Comparison, min_width: F64) -> FlameBox {
 }
 
 // `stacks` are those that pass through the box, which stands for their first `depth` frames.
-fn box_of(label: Label, stacks: [Stack], depth: Size, totals: Totals, min_width: F64) -> FlameBox {
+fn box_of(
+  label: Label,
+  stacks: [Stack],
+  depth: Size,
+  totals: Totals,
+  min_width: MinWidth,
+) -> FlameBox {
   proved require every stack in stacks { stack.frames.size >= depth }
   proved require if label is :function(name) {
     depth > 0 and every stack in stacks { stack.frames[depth - 1] == name }
@@ -105,7 +130,7 @@ fn box_of(label: Label, stacks: [Stack], depth: Size, totals: Totals, min_width:
     proof shares_add_up(group, totals)
     match group[0].frames.get(depth) {
       none => own = own.plus(counts)
-      some(_) if totals.width(counts) < min_width => {
+      some(_) if is_tiny(counts, totals, min_width) => {
         tiny = tiny.plus(counts)
         tiny_count += 1
       }

@@ -1,11 +1,11 @@
 import ./boxes
-import ./helpers { compare }
+import ./helpers { compare, no_merging }
 import ./report { Report }
 
 // Draws a graph that's 1,000 pixels wide, and returns the markup of each box.
 fn drawn(rows: [(Str, Int, Int)]) -> List<Text> {
   comparison = compare(rows)
-  root = boxes.build(comparison, 0.0)
+  root = boxes.build(comparison, no_merging)
   ranks = Report(comparison, 10).ranks()
   Graph(root, comparison.totals, 1000).draw(0, ranks).map(box => "{box.text()}")
 }

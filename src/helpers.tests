@@ -1,5 +1,8 @@
 // Builds comparisons for the other modules' tests.
+import ./boxes { MinWidth }
 import ./profiles { Comparison, Tally }
+
+pub const no_merging = MinWidth { pixels: 0, graph_width: 1000 }
 
 // Each row is a stack such as "main;parse", with its count before and after.
 pub fn compare(rows: [(Str, Int, Int)]) -> Comparison {

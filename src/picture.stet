@@ -1,6 +1,6 @@
 // The whole SVG image: a heading, a legend, the graph and the tables.
 import markup
-import ./boxes
+import ./boxes { MinWidth }
 import ./drawing { fit, margin }
 import ./graph { Graph }
 import ./profiles { Comparison }
@@ -19,7 +19,7 @@ const graph_top = 104
 
 pub fn draw(comparison: Comparison, report: Report, settings: Settings) -> Text {
   graph_width = settings.width - 2 * margin
-  root = boxes.build(comparison, F64(settings.min_box_width) / F64(graph_width))
+  root = boxes.build(comparison, MinWidth { pixels: settings.min_box_width, graph_width })
   graph = Graph(root, comparison.totals, graph_width)
   lists = tables.draw(report, graph_top + graph.height(), settings.width)
   height = lists.y + margin

@@ -1,5 +1,5 @@
 import ./boxes
-import ./helpers { compare }
+import ./helpers { compare, no_merging }
 
 // The shade of `f`, which has these own samples and calls `g`. Both runs have 1,000 samples.
 fn shade_of_caller(own: (Int, Int), callee: (Int, Int)) -> Shade {
@@ -8,7 +8,7 @@ fn shade_of_caller(own: (Int, Int), callee: (Int, Int)) -> Shade {
     ("f;g", callee.0, callee.1),
     ("rest", 1000 - own.0 - callee.0, 1000 - own.1 - callee.1),
   ])
-  shade_of(boxes.build(comparison, 0.0).children[0], comparison.totals)
+  shade_of(boxes.build(comparison, no_merging).children[0], comparison.totals)
 }
 
 test "a caller stays gray while its callee grows" {
@@ -25,7 +25,7 @@ test "the larger a part of the box has changed, the stronger its color" {
 
 test "a change of exactly 55% has the strongest color" {
   comparison = compare([("a", 1, 47), ("a;b", 10, 3), ("c", 64, 450)])
-  expect shade_of(boxes.build(comparison, 0.0).children[0], comparison.totals) == :grew_most
+  expect shade_of(boxes.build(comparison, no_merging).children[0], comparison.totals) == :grew_most
 }
 
 test "one sample in the longest run decides a step" {
@@ -39,6 +39,6 @@ test "one sample in the longest run decides a step" {
   for (extra, expected) in [(0, reached), (1, below)] {
     left = (100 - percent) * unit + extra
     comparison = compare([("f", 100 * unit, left), ("rest", 900 * unit, 1000 * unit - left)])
-    expect shade_of(boxes.build(comparison, 0.0).children[0], comparison.totals) == expected
+    expect shade_of(boxes.build(comparison, no_merging).children[0], comparison.totals) == expected
   }
 }
