@@ -1,4 +1,5 @@
 // Sample counts from the two runs, which the rest of the program always handles as a pair.
+import big { Integer }
 
 pub type Count = Int where it >= 0
 pub type Side = before | after
@@ -53,14 +54,37 @@ pub fn Totals.width(self, counts: Counts) -> F64 {
 
 // Whether sampling alone could explain the change, by a two-proportion z-test. The bar is three
 // standard errors and not the usual two, because a profile has many functions to be unlucky with.
+//
+// With p for the share of both runs together, that's change² <= 9 p (1 - p) (1/@before + 1/@after).
+// It's multiplied out into whole numbers, since floats can put a change on the wrong side.
 pub fn Totals.may_be_noise(self, counts: Counts) -> Bool {
-  pooled = (F64(counts.before) + F64(counts.after)) / (F64(@before) + F64(@after))
-  variance = pooled * (1.0 - pooled) * (1.0 / F64(@before) + 1.0 / F64(@after))
-  @share_change(counts).powi(2) <= 9.0 * variance
+  inside = i128(counts.before) + counts.after
+  all = i128(@before) + @after
+  growth = @growth(counts)
+  product([growth, growth, all]).compare(product([9, inside, all - inside, @before, @after])) <= 0
 }
 
-test "a change counts as real from three standard errors" {
+fn product(factors: [i128]) -> Integer {
+  var total = Integer.from_int(1)
+  for factor in factors { total = total.mul(Integer.from_i128(factor)) }
+  total
+}
+
+test "a change counts as real beyond three standard errors" {
   totals = Totals { before: 1000, after: 1000 }
   expect totals.may_be_noise(Counts { before: 100, after: 143 })
   expect not totals.may_be_noise(Counts { before: 100, after: 144 })
+}
+
+test "a change of exactly three standard errors may be noise" {
+  totals = Totals { before: 16, after: 20 }
+  expect totals.may_be_noise(Counts { before: 10, after: 20 })
+  expect not totals.may_be_noise(Counts { before: 9, after: 20 })
+}
+
+test "a few samples may be noise, however long the runs are" {
+  most = Int.max_value()
+  totals = Totals { before: most, after: most }
+  expect totals.may_be_noise(Counts { before: most - 8, after: most })
+  expect not totals.may_be_noise(Counts { before: most - 9, after: most })
 }
