@@ -21,7 +21,15 @@ pub fn total_of(stacks: [Stack]) -> Counts {
 }
 
 // Each stack appears once, and they're sorted, so those that begin alike are neighbors.
+pub spec fn are_in_order(stacks: [Stack]) -> Bool {
+  every later in 0..stacks.size {
+    every earlier in 0..later { stacks[earlier].frames < stacks[later].frames }
+  }
+}
+
 pub type Comparison { pub readonly stacks: List<Stack>, pub readonly totals: Totals }
+  claim are_in_order(@stacks)
+  claim every stack in @stacks { stack.counts != Counts {} }
   claim @totals.before == @stacks.sum(stack => stack.counts.before)
   claim @totals.after == @stacks.sum(stack => stack.counts.after)
 
@@ -32,7 +40,7 @@ pub data NoSamples { side: Side }
 pub type Tally { by_stack: Map<List<Text>, Counts>, total: Counts }
   claim @total.before == @by_stack.values().sum(counts => counts.before)
   claim @total.after == @by_stack.values().sum(counts => counts.after)
-  claim every frames, _ in @by_stack { frames.size > 0 }
+  claim every frames, counts in @by_stack { frames.size > 0 and counts != Counts {} }
 
 pub fn Tally.new() -> Tally { Tally { by_stack: Map(), total: Counts {} } }
 
@@ -87,6 +95,18 @@ pub fn Tally.finish(take self) -> Comparison {
   // The frames are most of the program's memory, so they're moved and not copied.
   var stacks = List<Stack>()
   for (frames, counts) in (take @by_stack).into_list() { stacks.push(Stack { frames, counts }) }
-  stacks.sort_with((a, b) => a.frames < b.frames)
+  prove stacks.all_distinct(stack => stack.frames)
+  sort_stacks(edit stacks)
   Comparison { stacks, totals: Totals { before: @total.before, after: @total.after } }
+}
+
+fn sort_stacks(edit stacks: [Stack]) {
+  proved require stacks.all_distinct(stack => stack.frames)
+  claim is_permutation(stacks, old stacks)
+  claim are_in_order(stacks)
+
+  prove is_strict_weak_order(stacks, (a, b) => a.frames < b.frames)
+  stacks.sort_with((a, b) => a.frames < b.frames)
+  prove stacks.all_distinct(stack => stack.frames)
+  prove stacks.sorted((a, b) => a.frames < b.frames)
 }
