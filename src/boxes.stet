@@ -1,6 +1,7 @@
 // The tree of boxes that the graph draws, with the children that are too small to see merged.
+import ./branches { begin_alike, branches }
 import ./counts { Counts, Totals }
-import ./profiles { Comparison, Stack, total_of }
+import ./profiles { Comparison, Stack, are_in_order, total_of }
 
 // `merged` stands for that many tiny children of one caller, and all that they call.
 pub type Label = all | function(Text) | merged(Size)
@@ -87,7 +88,7 @@ fn box_of(
   totals: Totals,
   min_width: MinWidth,
 ) -> FlameBox {
-  proved require every stack in stacks { stack.frames.size >= depth }
+  proved require are_in_order(stacks) and begin_alike(stacks, depth)
   proved require if label is :function(name) {
     depth > 0 and every stack in stacks { stack.frames[depth - 1] == name }
   }
@@ -102,7 +103,7 @@ fn box_of(
   }
 
   var own = Counts {}, children = List<FlameBox>(), tiny = Counts {}, tiny_count: Size = 0
-  groups = stacks.chunks_by(stack => stack.frames.get(depth))
+  groups = branches(stacks, depth)
   for done, group in groups {
     invariant own.before + tiny.before + children.sum(child => child.total.before)
       == groups[..done].sum(each => each.sum(stack => stack.counts.before))

@@ -1,6 +1,7 @@
 // Finds the calls that were sampled before, and not at all after.
+import ./branches { begin_alike, branches }
 import ./counts { Count }
-import ./profiles { Comparison, Stack, total_of }
+import ./profiles { Comparison, Stack, are_in_order, total_of }
 
 // `samples` includes all that the call went on to call, which isn't listed again.
 pub data VanishedCall { name: Text, callers: List<Text>, samples: Count }
@@ -13,9 +14,10 @@ pub fn vanished_calls(comparison: Comparison) -> List<VanishedCall> {
   calls
 }
 
-// `stacks` all begin with the same `depth` frames.
 fn gather(edit calls: List<VanishedCall>, stacks: [Stack], depth: Size) {
-  for group in stacks.chunks_by(stack => stack.frames.get(depth)) {
+  proved require are_in_order(stacks) and begin_alike(stacks, depth)
+
+  for group in branches(stacks, depth) {
     frames = group[0].frames
     name = frames.get(depth) else continue
     total = total_of(group)
