@@ -1,7 +1,7 @@
 // The tree of boxes that the graph draws, with the children that are too small to see merged.
-import ./branches { begin_alike, branches }
+import ./branches { begin_alike, branches, callee_of, calling, comes_before }
 import ./counts { Counts, Totals }
-import ./profiles { Comparison, Stack, are_in_order, total_of }
+import ./profiles { Comparison, Stack, after_in, are_in_order, before_in, total_of }
 
 // `merged` stands for that many tiny children of one caller, and all that they call.
 pub type Label = all | function(Text) | merged(Size)
@@ -61,8 +61,69 @@ spec fn own_part(stack: Stack, depth: Int) -> Counts {
   if stack.frames.size == depth { stack.counts } else { Counts {} }
 }
 
+// Whether a call with these stacks is wide enough for a box of its own.
+spec fn deserves_box(stacks: [Stack], totals: Totals, min_width: MinWidth) -> Bool {
+  stacks.size > 0 and not min_width.exceeds(before_in(stacks), after_in(stacks), totals)
+}
+
+// Functions are in byte order of their names, and the merged box comes last. So none comes twice.
+spec fn Label.is_left_of(self, other: Label) -> Bool {
+  self is :function(name)
+    and if other is :function(next) { name < next } else { other is :merged(_) }
+}
+
+// Whether this box and all that rest on it are the right ones for `stacks`, which pass through it.
+// The box stands for their first `depth` frames.
+spec fn FlameBox.shows(
+  self,
+  stacks: [Stack],
+  depth: Int,
+  totals: Totals,
+  min_width: MinWidth,
+) -> Bool {
+  @total.before == before_in(stacks)
+    and @total.after == after_in(stacks)
+    and @own.before == stacks.sum(stack => own_part(stack, depth).before)
+    and @own.after == stacks.sum(stack => own_part(stack, depth).after)
+    and are_left_to_right(@children)
+    and has_wide_callees(@children, stacks, depth, totals, min_width)
+    and every child in @children {
+      if child.label is :function(name) {
+        deserves_box(calling(stacks, depth, name), totals, min_width)
+          and child.shows(calling(stacks, depth, name), depth + 1, totals, min_width)
+      } else {
+        child.label is :merged(_) and child.children.is_empty()
+      }
+    }
+}
+
+spec fn are_left_to_right(children: [FlameBox]) -> Bool {
+  every right in 0..children.size {
+    every left in 0..right { children[left].label.is_left_of(children[right].label) }
+  }
+}
+
+spec fn has_wide_callees(
+  children: [FlameBox],
+  stacks: [Stack],
+  depth: Int,
+  totals: Totals,
+  min_width: MinWidth,
+) -> Bool {
+  every stack in stacks {
+    if stack.frames.get(depth) is some(name)
+        and deserves_box(calling(stacks, depth, name), totals, min_width) {
+      any child in children { child.label == :function(name) }
+    }
+  }
+}
+
 // Returns the box at the bottom.
 pub fn build(comparison: Comparison, min_width: MinWidth) -> FlameBox {
+  // Each call that's wide enough has one box, with all of its samples, and only the rest are
+  // merged.
+  claim result.shows(comparison.stacks, 0, comparison.totals, min_width)
+
   // No sample is lost or counted twice.
   claim result.total.before == comparison.totals.before
   claim result.total.after == comparison.totals.after
@@ -93,6 +154,7 @@ fn box_of(
     depth > 0 and every stack in stacks { stack.frames[depth - 1] == name }
   }
 
+  claim result.label == label and result.shows(stacks, depth, totals, min_width)
   claim result.total.before == stacks.sum(stack => stack.counts.before)
   claim result.total.after == stacks.sum(stack => stack.counts.after)
   claim result.own.before == stacks.sum(stack => own_part(stack, depth).before)
@@ -127,6 +189,26 @@ fn box_of(
       }
     }
 
+    invariant every child in children {
+      child.label is :function(name)
+        and deserves_box(calling(stacks, depth, name), totals, min_width)
+        and child.shows(calling(stacks, depth, name), depth + 1, totals, min_width)
+    }
+
+    invariant are_left_to_right(children)
+    invariant every child in children {
+      child.label is :function(name)
+        and every later in done..groups.size { comes_before(name, callee_of(groups[later], depth)) }
+    }
+
+    invariant every earlier in 0..done {
+      if callee_of(groups[earlier], depth) is some(name)
+          and deserves_box(groups[earlier], totals, min_width) {
+        any child in children { child.label == :function(name) }
+      }
+    }
+
+    prove identical(group, calling(stacks, depth, callee_of(group, depth)))
     counts = total_of(group)
     proof shares_add_up(group, totals)
     match group[0].frames.get(depth) {
@@ -139,10 +221,13 @@ fn box_of(
     }
   }
 
+  prove has_wide_callees(children, stacks, depth, totals, min_width)
   if tiny_count > 0 {
     children.push(FlameBox { label: :merged(tiny_count), own: tiny, total: tiny, children: [] })
   }
 
+  prove has_wide_callees(children, stacks, depth, totals, min_width)
+  prove are_left_to_right(children)
   proof sum_by_pieces(stacks, groups, stack => stack.counts.before)
   proof sum_by_pieces(stacks, groups, stack => stack.counts.after)
   proof sum_by_pieces(stacks, groups, stack => own_part(stack, depth).before)

@@ -11,6 +11,9 @@ pub spec fn Stack.rose(self, totals: Totals) -> Bool {
   totals.share_rose(@counts.before, @counts.after)
 }
 
+pub spec fn before_in(stacks: [Stack]) -> Int { stacks.sum(stack => stack.counts.before) }
+pub spec fn after_in(stacks: [Stack]) -> Int { stacks.sum(stack => stack.counts.after) }
+
 pub fn total_of(stacks: [Stack]) -> Counts {
   claim result.before == stacks.sum(stack => stack.counts.before)
   claim result.after == stacks.sum(stack => stack.counts.after)
