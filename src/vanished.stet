@@ -1,30 +1,153 @@
 // Finds the calls that were sampled before, and not at all after.
-import ./branches { begin_alike, branches }
-import ./counts { Count }
-import ./profiles { Comparison, Stack, are_in_order, total_of }
+import ./branches { begin_alike, branches, callee_of, calling }
+import ./counts { Count, Counts }
+import ./profiles { Comparison, Stack, after_in, are_in_order, before_in, total_of }
 
 // `samples` includes all that the call went on to call, which isn't listed again.
 pub data VanishedCall { name: Text, callers: List<Text>, samples: Count }
 
+spec fn VanishedCall.chain(self) -> List<Text> { @callers + [@name] }
+
+// The stacks that begin with this chain of calls.
+spec fn through(stacks: [Stack], chain: [Text]) -> List<Stack> {
+  stacks.filter(stack => chain.is_prefix_of(stack.frames))
+}
+
+// Whether the chain's last call was sampled only before, while its caller is still sampled after.
+spec fn is_outermost_vanished(stacks: [Stack], chain: [Text]) -> Bool {
+  chain.size > 0
+    and before_in(through(stacks, chain)) > 0
+    and after_in(through(stacks, chain)) == 0
+    and after_in(through(stacks, chain[..chain.size - 1])) > 0
+}
+
+// Whether each of these calls did vanish, has its exact count, and is there only once.
+spec fn are_vanished(calls: [VanishedCall], stacks: [Stack]) -> Bool {
+  calls.all_distinct(call => call.chain()) and every call in calls {
+    is_outermost_vanished(stacks, call.chain())
+      and call.samples == before_in(through(stacks, call.chain()))
+  }
+}
+
+spec fn lists(calls: [VanishedCall], chain: [Text]) -> Bool {
+  any call in calls { call.chain() == chain }
+}
+
 // Puts the largest first. It reads the stacks and not the boxes, so merging can't hide one.
 pub fn vanished_calls(comparison: Comparison) -> List<VanishedCall> {
+  // The list has exactly the outermost calls that vanished.
+  claim are_vanished(result, comparison.stacks)
+  claim every chain: List<Text> {
+    if is_outermost_vanished(comparison.stacks, chain) { lists(result, chain) }
+  }
+
+  claim every later in 0..result.size {
+    every earlier in 0..later { result[earlier].samples >= result[later].samples }
+  }
+
   var calls = List<VanishedCall>()
-  gather(edit calls, comparison.stacks, 0)
+  prove identical(through(comparison.stacks, []), comparison.stacks)
+  gather(edit calls, comparison.stacks, 0, proof_only(comparison.stacks), proof_only([]))
   calls.sort_by(call => -call.samples)
   calls
 }
 
-fn gather(edit calls: List<VanishedCall>, stacks: [Stack], depth: Size) {
+// Adds what vanished above the chain `callers`, which has `depth` calls and is still sampled.
+// `stacks` are those of `all` that begin with it.
+fn gather(
+  edit calls: List<VanishedCall>,
+  stacks: [Stack],
+  depth: Size,
+  all: ProofOnly<List<Stack>>,
+  callers: ProofOnly<List<Text>>,
+) {
   proved require are_in_order(stacks) and begin_alike(stacks, depth)
-
-  for group in branches(stacks, depth) {
-    frames = group[0].frames
-    name = frames.get(depth) else continue
-    total = total_of(group)
-    if total.has_vanished() {
-      calls.push(VanishedCall { name, callers: frames[..depth], samples: total.before })
-    } else {
-      gather(edit calls, group, depth + 1)
+  proved require callers.size == depth and identical(stacks, through(all, callers))
+  proved require after_in(stacks) > 0 and every stack in all { stack.counts != Counts {} }
+  proved require are_vanished(calls, all)
+  proved require every call in calls { not callers.is_prefix_of(call.chain()) }
+  claim are_vanished(calls, all)
+  claim (old calls).is_prefix_of(calls)
+  claim every at in old calls.size..calls.size { callers.is_prefix_of(calls[at].chain()) }
+  claim every chain: List<Text> {
+    if is_outermost_vanished(all, chain) and callers.is_prefix_of(chain) and chain.size > depth {
+      lists(calls, chain)
     }
   }
+
+  groups = branches(stacks, depth)
+  for done, group in groups {
+    invariant are_vanished(calls, all)
+    invariant (old calls).is_prefix_of(calls)
+    invariant every at in old calls.size..calls.size { callers.is_prefix_of(calls[at].chain()) }
+    invariant every call in calls {
+      every later in done..groups.size {
+        if callee_of(groups[later], depth) is some(name) {
+          not (callers + [name]).is_prefix_of(call.chain())
+        }
+      }
+    }
+
+    invariant every earlier in 0..done {
+      every chain: List<Text> {
+        if callee_of(groups[earlier], depth) is some(name)
+            and (callers + [name]).is_prefix_of(chain)
+            and is_outermost_vanished(all, chain) {
+          lists(calls, chain)
+        }
+      }
+    }
+
+    frames = group[0].frames
+    name = frames.get(depth) else continue
+    proof one_call_further(all, callers, name)
+    prove identical(group, through(all, callers + [name]))
+    total = total_of(group)
+    prove all.has(group[0])
+    prove total.before >= group[0].counts.before and total.after >= group[0].counts.after
+    if total.has_vanished() {
+      prove frames[..depth] == callers
+      prove identical((callers + [name])[..depth], callers)
+      prove is_outermost_vanished(all, callers + [name])
+      prove every chain: List<Text> {
+        if (callers + [name]).is_prefix_of(chain) and is_outermost_vanished(all, chain) {
+          chain == callers + [name]
+        }
+      } by {
+        nothing_is_left_above(all, callers + [name], chain)
+      }
+
+      calls.push(VanishedCall { name, callers: frames[..depth], samples: total.before })
+      prove calls[calls.size - 1].chain() == callers + [name]
+    } else {
+      prove not is_outermost_vanished(all, callers + [name])
+      gather(edit calls, group, depth + 1, all, proof_only(callers + [name]))
+    }
+  }
+
+  prove every chain: List<Text> {
+    if is_outermost_vanished(all, chain) and callers.is_prefix_of(chain) and chain.size > depth {
+      lists(calls, chain)
+    }
+  } by {
+    prove through(all, chain).size > 0
+    spec witness = through(all, chain)[0]
+    prove chain.is_prefix_of(witness.frames) and all.has(witness)
+    prove callers.is_prefix_of(witness.frames)
+    prove stacks.has(witness)
+    prove witness.frames.get(depth) == chain[depth]
+    prove (callers + [chain[depth]]).is_prefix_of(chain)
+  }
+}
+
+proof fn one_call_further(all: [Stack], callers: [Text], name: Text) {
+  claim identical(
+    calling(through(all, callers), callers.size, name),
+    through(all, callers + [name]),
+  )
+}
+
+proof fn nothing_is_left_above(all: [Stack], gone: [Text], chain: [Text]) {
+  require after_in(through(all, gone)) == 0, gone.is_prefix_of(chain)
+  claim chain == gone or after_in(through(all, chain[..chain.size - 1])) == 0
 }
