@@ -3,17 +3,9 @@
 // A function is judged by its own samples, which are those in which it was the one running, added
 // up over all of its callers. Time in what it calls never counts against it.
 import ./counts { Counts, Totals }
-import ./profiles { Comparison, Stack }
+import ./profiles { Comparison, Stack, own_after, own_before }
 
 pub data Culprit { name: Text, own: Counts }
-
-spec fn own_before(stacks: [Stack], name: Str) -> Int {
-  stacks.sum(stack => if stack.frames.last() == name { stack.counts.before } else { 0 })
-}
-
-spec fn own_after(stacks: [Stack], name: Str) -> Int {
-  stacks.sum(stack => if stack.frames.last() == name { stack.counts.after } else { 0 })
-}
 
 spec fn own_share_rose(comparison: Comparison, name: Str) -> Bool {
   comparison.totals.share_rose(

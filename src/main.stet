@@ -6,7 +6,6 @@ import ./counts { Side }
 import ./folded
 import ./picture
 import ./profiles { Comparison, Tally }
-import ./recursion
 import ./report { Report }
 
 // Merges two profiles into one flame graph, as SVG, and ranks the functions whose share grew. Each
@@ -45,7 +44,7 @@ fn read_profile(edit tally: Tally, side: Side, input: cli.FileOrDash) {
   io.reader_or_stdin(input.path()).each_line(bytes => {
     line_number += 1
     if folded.parse_line(bytes.utf8_lossy()) is some(line) {
-      tally.add(side, recursion.fold(line.frames), line.count)
+      tally.add(side, line.frames, line.count)
     }
   }) catch e {
     place = "{input.text()}:{line_number}"

@@ -1,6 +1,7 @@
-// Merges the two profiles into one list of stacks, each with its count in both runs.
+// Merges the two profiles into one list of folded stacks, each with its count in both runs.
 import ./counts { Count, Counts, Side, Totals }
 import ./folded { Frames }
+import ./recursion { fold, fold_of }
 
 pub data Stack { frames: Frames, counts: Counts }
 
@@ -13,6 +14,19 @@ pub spec fn Stack.rose(self, totals: Totals) -> Bool {
 
 pub spec fn before_in(stacks: [Stack]) -> Int { stacks.sum(stack => stack.counts.before) }
 pub spec fn after_in(stacks: [Stack]) -> Int { stacks.sum(stack => stack.counts.after) }
+
+// The samples in which function `name` was the one running.
+pub spec fn own_before(stacks: [Stack], name: Str) -> Int {
+  stacks.sum(stack => if stack.frames.last() == name { stack.counts.before } else { 0 })
+}
+
+pub spec fn own_after(stacks: [Stack], name: Str) -> Int {
+  stacks.sum(stack => if stack.frames.last() == name { stack.counts.after } else { 0 })
+}
+
+spec fn folding_to(lines: [Stack], frames: [Text]) -> List<Stack> {
+  lines.filter(line => fold_of(line.frames) == frames)
+}
 
 pub fn total_of(stacks: [Stack]) -> Counts {
   claim result.before == stacks.sum(stack => stack.counts.before)
@@ -30,36 +44,81 @@ pub spec fn are_in_order(stacks: [Stack]) -> Bool {
   }
 }
 
-pub type Comparison { pub readonly stacks: List<Stack>, pub readonly totals: Totals }
+// `given` has the lines of both profiles as they were read, unfolded and unmerged, so that claims
+// can start from those. It isn't kept at run time.
+pub type Comparison {
+  pub readonly stacks: List<Stack>,
+  pub readonly totals: Totals,
+  pub readonly given: ProofOnly<List<Stack>>,
+}
   claim are_in_order(@stacks)
   claim every stack in @stacks { stack.counts != Counts {} }
   claim @totals.before == @stacks.sum(stack => stack.counts.before)
   claim @totals.after == @stacks.sum(stack => stack.counts.after)
+  // No sample is lost or counted twice, and each stack has those of the lines that fold to it.
+  claim @totals.before == before_in(@given) and @totals.after == after_in(@given)
+  claim every stack in @stacks {
+    stack.counts.before == before_in(folding_to(@given, stack.frames))
+      and stack.counts.after == after_in(folding_to(@given, stack.frames))
+  }
+  // Folding never moves a sample to another function.
+  claim every name: Text {
+    own_before(@stacks, name) == own_before(@given, name)
+      and own_after(@stacks, name) == own_after(@given, name)
+  }
 
 pub data TooManySamples {}
 pub data NoSamples { side: Side }
 
 // The samples that have been read so far.
-pub type Tally { by_stack: Map<List<Text>, Counts>, total: Counts }
+pub type Tally { by_stack: Map<List<Text>, Counts>, total: Counts, given: ProofOnly<List<Stack>> }
   claim @total.before == @by_stack.values().sum(counts => counts.before)
   claim @total.after == @by_stack.values().sum(counts => counts.after)
   claim every frames, counts in @by_stack { frames.size > 0 and counts != Counts {} }
+  claim @total.before == before_in(@given) and @total.after == after_in(@given)
+  claim every frames: List<Text> {
+    counts = @by_stack.get(frames) else Counts {}
+    counts.before == before_in(folding_to(@given, frames))
+      and counts.after == after_in(folding_to(@given, frames))
+  }
+  claim every name: Text {
+    own_before(@given, name) == @by_stack.entry_list()
+        .sum(entry => if entry.key.last() == name { entry.value.before } else { 0 })
+      and own_after(@given, name)
+        == @by_stack.entry_list()
+          .sum(entry => if entry.key.last() == name { entry.value.after } else { 0 })
+  }
 
-pub fn Tally.new() -> Tally { Tally { by_stack: Map(), total: Counts {} } }
+pub fn Tally.new() -> Tally {
+  claim result.given.size == 0
+
+  Tally { by_stack: Map(), total: Counts {}, given: proof_only([]) }
+}
 
 spec fn Tally.samples(self, side: Side, frames: List<Text>) -> Int {
   counts = @by_stack.get(frames) else return 0
   if side is :before { counts.before } else { counts.after }
 }
 
+// Adds one line of a profile, as it's given.
 pub fn Tally.add(edit self, side: Side, frames: Frames, count: Count) {
-  // The samples go to this stack in this run, and nowhere else.
+  spec counts_given = if side is :before {
+    Counts { before: count }
+  } else {
+    Counts { after: count }
+  }
+
+  claim if succeeds {
+    @given == old @given + [Stack { frames, counts: counts_given }]
+  }
+
+  // The samples go to this stack, once it's folded, in this run, and nowhere else.
   claim if succeeds {
     every run: Side {
       every stack: List<Text> {
         @samples(run, stack)
           == (old self).samples(run, stack)
-            + if run == side and stack == frames { count } else { 0 }
+            + if run == side and stack == fold_of(frames) { count } else { 0 }
       }
     }
   }
@@ -74,9 +133,10 @@ pub fn Tally.add(edit self, side: Side, frames: Frames, count: Count) {
   }
 
   if count > Int.max_value() - so_far { fail TooManySamples {} }
+  @given = proof_only(@given + [Stack { frames, counts: added }])
   if count == 0 { return }
 
-  edit counts = @by_stack.get_or_insert(frames, Counts {})
+  edit counts = @by_stack.get_or_insert(fold(frames), Counts {})
   counts = counts.plus(added)
   @total = @total.plus(added)
 }
@@ -92,24 +152,55 @@ pub fn Tally.finish(take self) -> Comparison {
     every stack in result.stacks { (old @by_stack).get(stack.frames) == stack.counts }
   }
 
+  claim if succeeds { result.given == old @given }
+
   if @total.before == 0 { fail NoSamples { side: :before } }
   if @total.after == 0 { fail NoSamples { side: :after } }
 
   // The frames are most of the program's memory, so they're moved and not copied.
+  spec entries = @by_stack.entry_list()
+  spec given = @given
   var stacks = List<Stack>()
   for (frames, counts) in (take @by_stack).into_list() { stacks.push(Stack { frames, counts }) }
+  prove every name: Text {
+    own_before(stacks, name) == own_before(given, name)
+      and own_after(stacks, name) == own_after(given, name)
+  } by {
+    same_own_samples(stacks, entries, name)
+  }
+
   prove stacks.all_distinct(stack => stack.frames)
   sort_stacks(edit stacks)
-  Comparison { stacks, totals: Totals { before: @total.before, after: @total.after } }
+  Comparison {
+    stacks,
+    totals: Totals { before: @total.before, after: @total.after },
+    given: @given,
+  }
 }
 
 fn sort_stacks(edit stacks: [Stack]) {
   proved require stacks.all_distinct(stack => stack.frames)
   claim is_permutation(stacks, old stacks)
   claim are_in_order(stacks)
+  claim every name: Text {
+    own_before(stacks, name) == own_before(old stacks, name)
+      and own_after(stacks, name) == own_after(old stacks, name)
+  }
 
   prove is_strict_weak_order(stacks, (a, b) => a.frames < b.frames)
   stacks.sort_with((a, b) => a.frames < b.frames)
   prove stacks.all_distinct(stack => stack.frames)
   prove stacks.sorted((a, b) => a.frames < b.frames)
+}
+
+proof fn same_own_samples(stacks: [Stack], entries: [MapEntry<List<Text>, Counts>], name: Text) {
+  require stacks.size == entries.size
+  require every at, stack in stacks {
+    stack.frames == entries[at].key and stack.counts == entries[at].value
+  }
+
+  claim own_before(stacks, name)
+    == entries.sum(entry => if entry.key.last() == name { entry.value.before } else { 0 })
+  claim own_after(stacks, name)
+    == entries.sum(entry => if entry.key.last() == name { entry.value.after } else { 0 })
 }

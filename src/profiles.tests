@@ -22,3 +22,12 @@ test "each run's total has to fit in an Int" {
   tally.add(:after, ["a"], Int.max_value())
   expect tally.add(each(Side.all), ["b"], 1) fails TooManySamples {}
 }
+
+test "stacks that fold alike add up" {
+  var tally = Tally()
+  tally.add(:before, ["main", "sort", "sort"], 1)
+  tally.add(:before, ["main", "sort"], 2)
+  tally.add(:after, ["main", "sort", "main", "sort"], 4)
+  expect tally.finish().stacks
+    == [Stack { frames: ["main", "sort"], counts: Counts { before: 3, after: 4 } }]
+}

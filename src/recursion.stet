@@ -22,7 +22,27 @@ spec fn calls(frames: [Text], caller: Text, callee: Text) -> Bool {
   any at in 1..frames.size { frames[at - 1] == caller and frames[at] == callee }
 }
 
+// What `fold` returns. After each frame, it drops the shortest run that now comes twice at the end.
+pub spec fn fold_of(frames: [Text]) -> List<Text> {
+  claim result.last() == frames.last()
+
+  name = frames.last() else return []
+  without_repeat(fold_of(frames[..frames.size - 1]) + [name], 1)
+}
+
+// Tries each length of run, from `period` up.
+spec fn without_repeat(frames: [Text], period: Int) -> List<Text> {
+  decreases frames.size + 1 - period
+  claim result.last() == frames.last()
+
+  if period > frames.size { return frames }
+  if repeats(frames, frames.size, period) { return frames[..frames.size - period] }
+  without_repeat(frames, period + 1)
+}
+
 pub fn fold(frames: Frames) -> Frames {
+  claim result == fold_of(frames)
+
   // The samples stay with the function that was running.
   claim result.last() == frames.last()
 
@@ -38,6 +58,7 @@ pub fn fold(frames: Frames) -> Frames {
   for done, name in frames {
     // This is why a new frame can only make a repeat at the very end.
     invariant has_no_repeat(kept)
+    invariant kept == fold_of(frames[..done])
     invariant kept.last() == frames[..done].last()
     invariant if has_no_repeat(frames) { kept == frames[..done] }
 
@@ -58,8 +79,12 @@ fn repeat_at_end(frames: [Text]) -> Size? {
     every period in 1..=frames.size { not repeats(frames, frames.size, period) }
   }
 
+  claim without_repeat(frames, 1) == frames[..frames.size - (result else 0)]
+
   end = frames.size
   for period in 1..end / 2 + 1 {
+    invariant without_repeat(frames, 1) == without_repeat(frames, period)
+
     if frames[end - 2 * period..end - period] == frames[end - period..] { return period }
   }
 

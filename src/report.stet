@@ -49,7 +49,7 @@ pub fn Report.new(comparison: Comparison, top: Size) -> Report {
 
 // For each function, the position of the stack that grew most among those that it was running in.
 fn worst_stacks(comparison: Comparison) -> Map<Text, Int> {
-  Comparison { stacks, totals } = comparison
+  Comparison { stacks, totals, .. } = comparison
   var worst = Map<Text, Int>()
   for at, stack in stacks {
     edit worst_at = worst.get_or_insert(stack.running(), at)
