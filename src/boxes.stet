@@ -1,6 +1,7 @@
 // The tree of boxes that the graph draws, with the children that are too small to see merged.
 import ./branches { begin_alike, branches, callee_of, calling, comes_before }
 import ./counts { Counts, Totals }
+import ./given { has_same_proportions, never_rose_itself }
 import ./profiles { Comparison, Stack, after_in, are_in_order, before_in, total_of }
 
 // `merged` stands for that many tiny children of one caller, and all that they call.
@@ -130,6 +131,7 @@ pub fn build(comparison: Comparison, min_width: MinWidth) -> FlameBox {
 
   // Profiles with identical proportions show no change.
   claim if are_steady(comparison.stacks, comparison.totals) { result.is_steady(comparison.totals) }
+  claim if has_same_proportions(comparison) { result.is_steady(comparison.totals) }
 
   // A caller is never blamed for growth that belongs wholly to what it calls.
   claim every name: Text {
@@ -138,6 +140,13 @@ pub fn build(comparison: Comparison, min_width: MinWidth) -> FlameBox {
     }
   }
 
+  claim every name: Text {
+    if never_rose_itself(comparison, name) { not result.blames(name, comparison.totals) }
+  } by {
+    given.folding_invents_no_rise(comparison, name)
+  }
+
+  proof given.folding_invents_no_change(comparison)
   box_of(:all, comparison.stacks, 0, comparison.totals, min_width)
 }
 

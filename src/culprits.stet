@@ -3,6 +3,7 @@
 // A function is judged by its own samples, which are those in which it was the one running, added
 // up over all of its callers. Time in what it calls never counts against it.
 import ./counts { Counts, Totals }
+import ./given { has_same_proportions, never_rose_itself }
 import ./profiles { Comparison, Stack, own_after, own_before }
 
 pub data Culprit { name: Text, own: Counts }
@@ -29,6 +30,24 @@ pub fn rank(comparison: Comparison) -> List<Culprit> {
 
   claim every at in 1..result.size {
     comparison.totals.growth(result[at - 1].own) >= comparison.totals.growth(result[at].own)
+  }
+
+  // The same holds of the profiles as they're given.
+  claim every culprit in result {
+    culprit.own.before == own_before(comparison.given, culprit.name)
+      and culprit.own.after == own_after(comparison.given, culprit.name)
+  }
+
+  // A caller is never blamed for what it calls, and identical proportions have no culprit.
+  claim every culprit in result { not never_rose_itself(comparison, culprit.name) } by {
+    given.folding_invents_no_rise(comparison, culprit.name)
+    if never_rose_itself(comparison, culprit.name) {
+      no_rise_adds_up(comparison.stacks, comparison.totals, culprit.name)
+    }
+  }
+
+  claim if has_same_proportions(comparison) { result.size == 0 } by {
+    if result.size > 0 { prove never_rose_itself(comparison, result[0].name) }
   }
 
   totals = comparison.totals

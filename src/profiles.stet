@@ -24,7 +24,7 @@ pub spec fn own_after(stacks: [Stack], name: Str) -> Int {
   stacks.sum(stack => if stack.frames.last() == name { stack.counts.after } else { 0 })
 }
 
-spec fn folding_to(lines: [Stack], frames: [Text]) -> List<Stack> {
+pub spec fn folding_to(lines: [Stack], frames: [Text]) -> List<Stack> {
   lines.filter(line => fold_of(line.frames) == frames)
 }
 
