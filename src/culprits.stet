@@ -8,14 +8,25 @@ import ./profiles { Comparison, Stack, own_after, own_before }
 
 pub data Culprit { name: Text, own: Counts }
 
-spec fn own_share_rose(comparison: Comparison, name: Str) -> Bool {
+pub spec fn own_share_rose(comparison: Comparison, name: Str) -> Bool {
   comparison.totals.share_rose(
     own_before(comparison.stacks, name),
     own_after(comparison.stacks, name),
   )
 }
 
-// Puts the largest growth first. Ties go by name.
+// The growth in the function's own share, in the units of `Totals.growth`.
+pub spec fn own_growth(comparison: Comparison, name: Str) -> Int {
+  own_after(comparison.given, name) * comparison.totals.before
+    - own_before(comparison.given, name) * comparison.totals.after
+}
+
+// The largest growth comes first, and ties go by name. So no function can come twice.
+pub spec fn outranks(comparison: Comparison, first: Str, second: Str) -> Bool {
+  own_growth(comparison, first) > own_growth(comparison, second)
+    or (own_growth(comparison, first) == own_growth(comparison, second) and first < second)
+}
+
 pub fn rank(comparison: Comparison) -> List<Culprit> {
   // The culprits are exactly the functions whose own share rose.
   claim every culprit in result { own_share_rose(comparison, culprit.name) }
@@ -32,7 +43,13 @@ pub fn rank(comparison: Comparison) -> List<Culprit> {
     comparison.totals.growth(result[at - 1].own) >= comparison.totals.growth(result[at].own)
   }
 
-  // The same holds of the profiles as they're given.
+  // The counts and the order are also those of the profiles as they're given.
+  claim every later in 0..result.size {
+    every earlier in 0..later {
+      outranks(comparison, result[earlier].name, result[later].name)
+    }
+  }
+
   claim every culprit in result {
     culprit.own.before == own_before(comparison.given, culprit.name)
       and culprit.own.after == own_after(comparison.given, culprit.name)
@@ -52,11 +69,37 @@ pub fn rank(comparison: Comparison) -> List<Culprit> {
 
   totals = comparison.totals
   var culprits = List<Culprit>()
-  for name, own in own_samples(comparison.stacks) {
+  by_name = own_samples(comparison.stacks)
+  for name, own in by_name {
+    invariant culprits.all_distinct(culprit => culprit.name)
+    invariant every culprit in culprits {
+      not _rest.has(culprit.name)
+        and by_name.get(culprit.name) == culprit.own
+        and totals.growth(culprit.own) > 0
+    }
+
+    invariant every done, counts in by_name {
+      if not _rest.has(done) and totals.growth(counts) > 0 {
+        culprits.any(culprit => culprit.name == done)
+      }
+    }
+
     if totals.growth(own) > 0 { culprits.push(Culprit { name, own }) }
   }
 
+  prove every name: Text {
+    if own_share_rose(comparison, name) { culprits.any(culprit => culprit.name == name) }
+  } by {
+    prove by_name.get(name) is some(own) and totals.growth(own) > 0
+  }
+
+  prove culprits.all_distinct(culprit => culprit.name)
   culprits.sort_by(culprit => (-totals.growth(culprit.own), culprit.name[..]))
+  prove culprits.all_distinct(culprit => culprit.name)
+  prove every culprit in culprits {
+    totals.growth(culprit.own) == own_growth(comparison, culprit.name)
+  }
+
   culprits
 }
 
@@ -103,7 +146,7 @@ pub proof fn same_proportions_have_no_culprit(comparison: Comparison) {
   }
 }
 
-proof fn no_rise_adds_up(stacks: [Stack], totals: Totals, name: Text) {
+pub proof fn no_rise_adds_up(stacks: [Stack], totals: Totals, name: Text) {
   require every stack in stacks { stack.frames.last() != name or not stack.rose(totals) }
 
   claim not totals.share_rose(own_before(stacks, name), own_after(stacks, name))

@@ -3,7 +3,7 @@ import markup
 import ./boxes { FlameBox }
 import ./counts { Counts, Totals }
 import ./drawing { fit, margin, pixels }
-import ./shades { Shade }
+import ./shades
 import ./wording
 
 const row_height = 20
@@ -50,7 +50,7 @@ fn Graph.draw_box(self, placed: Placed, top: Int, ranks: Map<Text, Int>) -> Html
   // The style sheet draws a vanished box hatched, in place of its shade.
   class = if box.total.has_vanished() { "box vanished" } else { "box" }
 
-  text = label_text(name_of(box), rank_of(box, shade, ranks), width - label_padding - 1.0)
+  text = label_text(name_of(box), rank_of(box, @totals, ranks), width - label_padding - 1.0)
   label: Html = if text.is_empty() {
     ""
   } else {
@@ -65,9 +65,16 @@ fn Graph.draw_box(self, placed: Placed, top: Int, ranks: Map<Text, Int>) -> Html
 }
 
 // A culprit's rank goes only on those of its boxes where it grew.
-fn rank_of(box: FlameBox, shade: Shade, ranks: Map<Text, Int>) -> Int? {
+fn rank_of(box: FlameBox, totals: Totals, ranks: Map<Text, Int>) -> Int? {
+  claim result
+    == if box.label is :function(name) and totals.share_rose(box.own.before, box.own.after) {
+      ranks.get(name)
+    } else {
+      none
+    }
+
   :function(name) = box.label else return none
-  if shade.direction > 0 { try ranks.get(name) } else { none }
+  if totals.growth(box.own) > 0 { try ranks.get(name) } else { none }
 }
 
 // A rank is shown whole or not at all, and a name only if a few of its letters fit.

@@ -1,8 +1,8 @@
 // What a comparison found, as it's told to the user.
 import unicode
 import ./counts { Totals }
-import ./culprits { Culprit }
-import ./profiles { Comparison }
+import ./culprits { Culprit, outranks, own_share_rose }
+import ./profiles { Comparison, Stack }
 import ./vanished { VanishedCall, vanished_calls }
 import ./wording
 
@@ -15,16 +15,50 @@ pub fn Finding.remark(self) -> Str {
 }
 
 // The counts include those that were left off the lists.
-pub data Report {
-  totals: Totals,
-  findings: List<Finding>,
-  culprit_count: Size,
-  vanished: List<VanishedCall>,
-  vanished_count: Size,
+pub type Report {
+  pub readonly totals: Totals,
+  pub readonly findings: List<Finding>,
+  pub readonly culprit_count: Size,
+  pub readonly vanished: List<VanishedCall>,
+  pub readonly vanished_count: Size,
+}
+  claim @findings.all_distinct(finding => finding.culprit.name)
+
+// Whether function `name` is running in `stack`, and grew no more in any other.
+spec fn grew_most_in(stack: Stack, name: Text, stacks: [Stack], totals: Totals) -> Bool {
+  stack.frames.last() == name and every other in stacks {
+    if other.frames.last() == name { totals.growth(other.counts) <= totals.growth(stack.counts) }
+  }
 }
 
 // Keeps the first `top` culprits, and as many vanished calls.
 pub fn Report.new(comparison: Comparison, top: Size) -> Report {
+  spec ranking = culprits.rank(comparison)
+  claim result.totals == comparison.totals
+  claim result.culprit_count == ranking.size and result.findings.size == min(top, ranking.size)
+  claim every at, finding in result.findings { finding.culprit == ranking[at] }
+
+  // A function that grew is only left off a list that's full of those which outrank it.
+  claim every name: Text {
+    if own_share_rose(comparison, name)
+        and not result.findings.any(finding => finding.culprit.name == name) {
+      result.findings.size == top
+        and every finding in result.findings { outranks(comparison, finding.culprit.name, name) }
+    }
+  }
+
+  // "Grew most under" names a stack that was sampled, and in which the culprit did grow.
+  claim every finding in result.findings {
+    any stack in comparison.stacks {
+      stack.frames == finding.callers + [finding.culprit.name]
+        and stack.rose(comparison.totals)
+        and grew_most_in(stack, finding.culprit.name, comparison.stacks, comparison.totals)
+    }
+  }
+
+  claim result.vanished == vanished_calls(comparison).first_items(top)
+  claim result.vanished_count == vanished_calls(comparison).size
+
   totals = comparison.totals
   ranked = culprits.rank(comparison)
   worst = worst_stacks(comparison)
@@ -36,6 +70,22 @@ pub fn Report.new(comparison: Comparison, top: Size) -> Report {
       may_be_noise: totals.may_be_noise(culprit.own),
     }
   })
+
+  prove every finding in findings {
+    worst.get(finding.culprit.name) is some(at)
+      and comparison.stacks[at].frames == finding.callers + [finding.culprit.name]
+  }
+
+  prove every finding in findings {
+    comparison.stacks[worst[finding.culprit.name]].rose(totals)
+  } by {
+    prove own_share_rose(comparison, finding.culprit.name)
+    a_culprit_rose_where_it_grew_most(
+      comparison,
+      finding.culprit.name,
+      comparison.stacks[worst[finding.culprit.name]],
+    )
+  }
 
   gone = vanished_calls(comparison)
   Report {
@@ -49,9 +99,20 @@ pub fn Report.new(comparison: Comparison, top: Size) -> Report {
 
 // For each function, the position of the stack that grew most among those that it was running in.
 fn worst_stacks(comparison: Comparison) -> Map<Text, Int> {
+  claim every name, at in result {
+    0 <= at < comparison.stacks.size
+      and grew_most_in(comparison.stacks[at], name, comparison.stacks, comparison.totals)
+  }
+
   Comparison { stacks, totals, .. } = comparison
   var worst = Map<Text, Int>()
   for at, stack in stacks {
+    invariant every name, found in worst {
+      0 <= found < at and grew_most_in(stacks[found], name, stacks[..at], totals)
+    }
+
+    invariant every done in stacks[..at] { worst.has(done.running()) }
+
     edit worst_at = worst.get_or_insert(stack.running(), at)
     if totals.growth(stack.counts) > totals.growth(stacks[worst_at].counts) { worst_at = at }
   }
@@ -59,8 +120,21 @@ fn worst_stacks(comparison: Comparison) -> Map<Text, Int> {
   worst
 }
 
+proof fn a_culprit_rose_where_it_grew_most(comparison: Comparison, name: Text, worst: Stack) {
+  require own_share_rose(comparison, name)
+  require grew_most_in(worst, name, comparison.stacks, comparison.totals)
+  claim worst.rose(comparison.totals)
+
+  if not worst.rose(comparison.totals) {
+    culprits.no_rise_adds_up(comparison.stacks, comparison.totals, name)
+  }
+}
+
 // Each listed culprit's place, counting from 1.
 pub fn Report.ranks(self) -> Map<Text, Int> {
+  claim every at, finding in @findings { result.get(finding.culprit.name) == at + 1 }
+  claim every name, place in result { @findings.get(place - 1)?.culprit.name == name }
+
   var ranks = Map<Text, Int>()
   for at, finding in @findings { ranks[finding.culprit.name] = at + 1 }
   ranks
