@@ -156,7 +156,8 @@ fn portion(shown: Size, all: Size) -> Text {
 pub fn Report.text(self) -> Text {
   var text = "{wording.run_lengths(@totals)}\n\n{@culprits_heading()}\n"
   if @findings.size > 0 { text.add(@culprits_table()) }
-  if @vanished.size > 0 { text.add("\n{@vanished_heading()}\n{@vanished_table()}") }
+  if @vanished_count > 0 { text.add("\n{@vanished_heading()}\n") }
+  if @vanished.size > 0 { text.add(@vanished_table()) }
   text
 }
 

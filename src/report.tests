@@ -43,3 +43,14 @@ test "the summary lists the largest vanished calls" {
 
     """)
 }
+
+test "with --top 0, both lists still say how long they are" {
+  expect Report(compare([("a", 1, 0), ("b", 1, 1)]), 0).text() == """
+    2 samples before, 1 after
+
+    Likely culprits, by growth in their own share (0 of 1)
+
+    Vanished calls (0 of 1)
+
+    """
+}

@@ -30,8 +30,8 @@ pub fn draw(report: Report, top: Int, width: Int) -> Tables {
     for at, finding in report.findings { tables.add_finding(at + 1, finding, first) }
   }
 
+  if report.vanished_count > 0 { tables.add_heading(report.vanished_heading()) }
   if report.vanished.size > 0 {
-    tables.add_heading(report.vanished_heading())
     tables.add_column_names("was under")
     for call in report.vanished { tables.add_vanished(call) }
   }

@@ -23,3 +23,8 @@ test "with no change there's only a line that says so" {
   [line] = drawn([("a", 1, 2)]) else panic("expected one line")
   expect line.contains("own share grew")
 }
+
+test "vanished calls are counted even if none is listed" {
+  lines = draw(Report(compare([("a", 1, 0), ("b", 1, 1)]), 0), 0, 900).lines
+  expect lines.size == 2 and lines[1].text().contains(">Vanished calls (0 of 1)<")
+}
