@@ -1,18 +1,20 @@
 #!/usr/bin/env python3
-"""Runs the built program on random profiles, reads its SVG back as a viewer would, and compares
-that with a slow model in exact fractions."""
+"""Runs the built program on random profiles, reads its SVG and its printed lists back as a viewer
+would, and compares them with a slow model in exact fractions."""
 import os
 import random
 import re
 import subprocess
 import xml.etree.ElementTree as ElementTree
-from collections import Counter
 from fractions import Fraction
 
 SVG = "{http://www.w3.org/2000/svg}"
 NAMES = ["a", "a2", "b", "f<T>(x, y) & z"]
 MARGIN, GRAPH_WIDTH, ROW_HEIGHT = 20, 1160, 20
 GRAY = "#e4e2de"
+REDS = ["#f3ddd2", "#f9b896", "#f2825a", "#c92f24"]
+BLUES = ["#dae4ee", "#b9d5ee", "#7fb0dd", "#2f6cb3"]
+CHAR_WIDTH = 7.3
 
 
 def fold(stack):
@@ -47,6 +49,17 @@ class Model:
     def width(self, counts):
         return sum(self.shares(counts)) / 2 * GRAPH_WIDTH
 
+    def fill(self, own, total):
+        if self.change(own) == 0:
+            return GRAY
+        percent = 100 * abs(self.change(own)) / max(self.shares(total))
+        return (REDS if self.change(own) > 0 else BLUES)[sum(percent >= at for at in (10, 30, 55))]
+
+    def may_be_noise(self, counts):
+        pooled = Fraction(sum(counts), sum(self.totals))
+        variance = pooled * (1 - pooled) * sum(Fraction(1, total) for total in self.totals)
+        return self.change(counts) ** 2 <= 9 * variance
+
     def boxes(self, min_width, path=(), x=MARGIN):
         """Yields (row, x, name, own, total) for the box at `path` and all that rest on it."""
         own = self.samples(lambda stack: stack == path)
@@ -65,13 +78,21 @@ class Model:
             yield len(path) + 1, x, name, merged, merged
 
     def culprits(self):
+        """Returns a (name, counts, callers) for each, as `vanished` does."""
         own = [(name, self.samples(lambda stack: stack[-1] == name)) for name in sorted(NAMES)]
-        grown = [(name, counts) for name, counts in own if self.change(counts) > 0]
+        grown = [(name, counts, self.grew_most_under(name))
+                 for name, counts in own if self.change(counts) > 0]
         return sorted(grown, key=lambda culprit: -self.change(culprit[1]))
+
+    def grew_most_under(self, name):
+        paths = sorted(path for path in self.paths if path[-1] == name)
+        return max(paths, key=lambda path: self.change(self.samples(lambda s: s == path)))[:-1]
 
     def vanished(self):
         gone = {path for path in self.paths if self.below(path)[1] == 0}
-        return [(path[-1], self.below(path)) for path in gone if path[:-1] not in gone]
+        calls = [(path[-1], self.below(path), path[:-1])
+                 for path in sorted(gone) if path[:-1] not in gone]
+        return sorted(calls, key=lambda call: -call[1][0])
 
 
 def groups(svg, kind):
@@ -85,12 +106,24 @@ def tooltip(group):
     return (re.sub(r" \((new|vanished)\)$", "", name), *pairs)
 
 
-def direction(fill):
-    red, blue = int(fill[1:3], 16), int(fill[5:7], 16)
-    return 0 if fill == GRAY else 1 if red > blue else -1
+def texts(element):
+    return ["".join(text.itertext()) for text in element.findall(SVG + "text")]
 
 
-def check_boxes(svg, model, min_width):
+def check_label(group, name, rank, width):
+    """A label has the rank whenever that fits, and then as much of the name as does."""
+    label = "".join(texts(group))
+    columns = (width - 5) // CHAR_WIDTH
+    mark = f"#{rank}" if rank else ""
+    whole = f"{mark} {name}".strip()
+    if columns < len(mark) + 3:
+        assert label == (mark if columns >= len(mark) else "")
+    else:
+        assert label == (whole if len(whole) <= columns else whole[:int(columns) - 1] + "…")
+
+
+def check_boxes(svg, model, min_width, top):
+    ranks = {name: rank for rank, (name, *_) in enumerate(model.culprits()[:top], 1)}
     drawn = [(group.find(SVG + "rect"), group) for group in groups(svg, "box")]
     drawn.sort(key=lambda box: (-int(box[0].get("y")), float(box[0].get("x"))))
     expected = sorted(model.boxes(min_width))
@@ -102,22 +135,98 @@ def check_boxes(svg, model, min_width):
         # Lengths are written to a hundredth of a pixel.
         assert abs(float(rect.get("x")) - x) < 0.0051
         assert abs(float(rect.get("width")) - model.width(total)) < 0.0051
-        assert direction(rect.get("fill")) == (model.change(own) > 0) - (model.change(own) < 0)
+        assert rect.get("fill") == model.fill(own, total)
+        check_label(group, name, model.change(own) > 0 and ranks.get(name), model.width(total))
         assert ("vanished" in group.get("class")) == (total[1] == 0)
 
 
-def draw_and_check(before, after, min_width):
+def check_number(text, unit, share):
+    """A share is written to a hundredth of a percent, and is never rounded to nothing."""
+    if share == 0:
+        assert text == "0%"
+    elif share < Fraction(1, 10_000):
+        assert text == "<0.01" + unit
+    else:
+        assert text.endswith(unit) and abs(float(text[:-len(unit)]) - 100 * share) < 0.0051
+
+
+def check_change(text, change):
+    assert text[0] == ("+" if change > 0 else "-")
+    check_number(text[1:], " pts", abs(change))
+
+
+def chain(callers):
+    return " > ".join(["…"] * (len(callers) > 4) + list(callers[-4:])) or "(top level)"
+
+
+def check_drawn_row(cells, model, name, counts, callers):
+    check_change(cells[0], model.change(counts))
+    for cell, share in zip(cells[1:3], model.shares(counts)):
+        check_number(cell, "%", share)
+    room = 53  # The columns that the callers have. A longer chain keeps its end.
+    under = chain(callers)
+    assert cells[3:] == [name, under if len(under) <= room else "…" + under[1 - room:]]
+
+
+def heading(title, size, top):
+    return title + (f" ({top} of {size})" if size > top else "")
+
+
+def check_lists(svg, printed, model, top):
+    """The picture and the summary have the same lists, and the summary has nothing else."""
+    culprits, vanished = model.culprits(), model.vanished()
+    headings = [heading("Likely culprits, by growth in their own share", len(culprits), top)
+                if culprits else "No function's own share grew"]
+    if vanished:
+        headings.append(heading("Vanished calls", len(vanished), top))
+    assert headings == [text.text for text in svg.findall(SVG + "text[@class='heading']")]
+
+    before, after = model.totals
+    lengths = f"{before:,} sample{'s' * (before != 1)} before, {after:,} after"
+    lines = [[lengths], [""], headings[:1]]
+    drawn = groups(svg, "culprit")
+    assert [tooltip(group) for group in drawn] == [culprit[:2] for culprit in culprits[:top]]
+    if drawn:
+        lines.append(["#", "change", "before", "after", "function", "grew most under"])
+    for rank, (group, (name, counts, callers)) in enumerate(zip(drawn, culprits), 1):
+        name += " (may be noise)" * model.may_be_noise(counts)
+        mark, *cells = texts(group)
+        assert mark == f"#{rank}"
+        check_drawn_row(cells, model, name, counts, callers)
+        lines.append([str(rank), *cells[:4], chain(callers)])
+
+    drawn = groups(svg, "lost")
+    assert [tooltip(group) for group in drawn] == [call[:2] for call in vanished[:top]]
+    if vanished:
+        lines += [[""], headings[1:]]
+    if drawn:
+        lines.append(["before", "function", "was under"])
+    for group, (name, counts, callers) in zip(drawn, vanished):
+        cells = texts(group)
+        check_drawn_row(cells, model, name, counts, callers)
+        lines.append([cells[1], name, chain(callers)])
+
+    assert [re.split("  +", line.strip()) for line in printed.splitlines()] == lines
+
+
+def draw_and_check(before, after, min_width, top=99):
     for name, run in (("before", before), ("after", after)):
         with open(name, "w") as file:
             file.writelines(f"{';'.join(stack)} {count}\n" for stack, count in run)
-    command = [os.environ["PROGRAM"], "before", "after", "-n", "99", "--min-width", str(min_width)]
-    svg = ElementTree.fromstring(subprocess.run(command, capture_output=True, check=True).stdout)
+    options = ["-o", "graph.svg", "-n", str(top), "--min-width", str(min_width)]
+    printed = subprocess.check_output([os.environ["PROGRAM"], "before", "after", *options])
+    svg = ElementTree.parse("graph.svg").getroot()
 
     model = Model(before, after)
-    check_boxes(svg, model, min_width)
-    assert [tooltip(group) for group in groups(svg, "culprit")] == model.culprits()
-    assert Counter(tooltip(group) for group in groups(svg, "lost")) == Counter(model.vanished())
+    check_boxes(svg, model, min_width, top)
+    check_lists(svg, printed.decode(), model, top)
     return svg
+
+
+def round_run(rng):
+    """Few stacks and a round total, so that functions tie, and boxes land right on a threshold."""
+    stacks = [("a",), ("b",), ("a", "b"), ("a", "a2"), ("b", "a"), ("a2",)]
+    return [(stack, 1) for stack in rng.choices(stacks, k=rng.choice([5, 10, 20]))]
 
 
 def random_run(rng):
@@ -131,7 +240,10 @@ def check_seed(seed):
     rng = random.Random(seed)
     min_width = rng.choice([0, 7, 61, 307])
     before = random_run(rng)
-    draw_and_check(before, random_run(rng) + rng.sample(before, len(before) // 2), min_width)
+    after = random_run(rng) + rng.sample(before, len(before) // 2)
+    draw_and_check(before, after, min_width)
+    draw_and_check(before, after, min_width, top=rng.randint(0, 2))
+    draw_and_check(round_run(rng), round_run(rng), 116 * rng.randint(0, 4), top=rng.randint(1, 3))
 
     # The same proportions, in another order and at a size that floats can't hold exactly.
     scale = rng.choice([1, 3, 10**15 + 37])
