@@ -13,15 +13,77 @@ const label_padding = 4.0
 // rounding can't build up along a row, or push a child past the edge of its caller.
 data Placed { box: read FlameBox, row: Size, left: Counts }
 
+// Whether this is the caller's child number `at`, one row up and just right of its earlier
+// children.
+spec fn Placed.is_child(self, caller: Placed, at: Int) -> Bool {
+  children = caller.box.children
+  0 <= at < children.size
+    and identical(@box, children[at])
+    and @row == caller.row + 1
+    and @left.before == caller.left.before + children[..at].sum(child => child.total.before)
+    and @left.after == caller.left.after + children[..at].sum(child => child.total.after)
+}
+
+// Whether this is one row above the caller, and sticks out on neither side.
+spec fn Placed.rests_on(self, caller: Placed) -> Bool {
+  @row == caller.row + 1
+    and @left.before >= caller.left.before
+    and @left.after >= caller.left.after
+    and @left.before + @box.total.before <= caller.left.before + caller.box.total.before
+    and @left.after + @box.total.after <= caller.left.after + caller.box.total.after
+}
+
+spec fn Placed.is_root(self, root: FlameBox) -> Bool {
+  identical(@box, root) and @row == 0 and @left == Counts {}
+}
+
+spec fn has_child(boxes: [Placed], caller: Placed, at: Int) -> Bool {
+  any placed in boxes { placed.is_child(caller, at) }
+}
+
+spec fn has_footing(placed: Placed, boxes: [Placed], root: FlameBox) -> Bool {
+  placed.is_root(root) or any caller in boxes { placed.rests_on(caller) }
+}
+
 pub type Graph { boxes: List<Placed>, rows: Size, totals: Totals, width: Int }
 
 // `width` is in pixels.
 pub fn Graph.new(root: FlameBox, totals: Totals, width: Int) -> Graph {
+  // Every box of the tree is in its place, and none floats, overhangs or is above the top.
+  claim any placed in result.boxes { placed.is_root(root) }
+  claim every caller in result.boxes {
+    every at in 0..caller.box.children.size { has_child(result.boxes, caller, at) }
+  }
+
+  claim every placed in result.boxes {
+    has_footing(placed, result.boxes, root) and placed.row < result.rows
+  }
+
   var boxes = List<Placed>(), rows: Size = 0
   var waiting: List<Placed> = [Placed { box: root, row: 0, left: Counts {} }]
   while waiting.pop() is some(placed) {
+    invariant (any each in boxes { each.is_root(root) })
+      or (boxes.size == 0 and waiting.size == 1 and waiting[0].is_root(root))
+    invariant every caller in boxes {
+      every at in 0..caller.box.children.size {
+        has_child(boxes, caller, at) or has_child(waiting, caller, at)
+      }
+    }
+
+    invariant every each in boxes { has_footing(each, boxes, root) and each.row < rows }
+    invariant every each in waiting { has_footing(each, boxes, root) }
+
+    spec others = waiting
     var left = placed.left
-    for child in placed.box.children {
+    for done, child in placed.box.children {
+      invariant left.before
+        == placed.left.before + placed.box.children[..done].sum(each => each.total.before)
+      invariant left.after
+        == placed.left.after + placed.box.children[..done].sum(each => each.total.after)
+      invariant others.is_prefix_of(waiting) and waiting.size == others.size + done
+      invariant every at in 0..done { waiting[others.size + at].is_child(placed, at) }
+      invariant every at in others.size..waiting.size { waiting[at].rests_on(placed) }
+
       waiting.push(Placed { box: child, row: placed.row + 1, left })
       left = left.plus(child.total)
     }
