@@ -84,6 +84,12 @@ fn refuse_to_overwrite_input(options: Options) {
 }
 
 fn run(options: Options) {
+  // Nothing is saved until the output has been checked and the whole picture has been drawn.
+  claim never uses files except [files.read, io.save_or_print]
+  claim before io.save_or_print(_, _) {
+    refuse_to_overwrite_input returned _ and picture.draw returned _
+  }
+
   refuse_to_overwrite_input(options)
   comparison = read_profiles(options)
   report = Report(comparison, options.top)

@@ -70,6 +70,13 @@ test "a failed run leaves the profiles and the last picture alone" with scenario
   })
 }
 
+test "a crash or a failing disk leaves the old picture or the whole new one" with scenarios {
+  with_tool(() => {
+    write_file("out.svg", "old")
+    scenarios.check_all_or_nothing("before after -o out.svg")
+  })
+}
+
 test "the options shape the picture" with scenarios {
   with_tool(() => {
     svg = run_command("before after --width 2000 --min-width 200 --title v2").stdout
