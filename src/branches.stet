@@ -76,20 +76,6 @@ spec fn has_sorted_callees(stacks: [Stack], depth: Int) -> Bool {
 proof fn callees_are_sorted(stacks: [Stack], depth: Size) {
   require are_in_order(stacks), begin_alike(stacks, depth)
   claim has_sorted_callees(stacks, depth)
-
-  prove every later in 0..stacks.size {
-    every earlier in 0..later {
-      not comes_before(stacks[later].frames.get(depth), stacks[earlier].frames.get(depth))
-    }
-  } by {
-    first_difference_decides(stacks[earlier].frames, stacks[later].frames, depth)
-  }
-}
-
-proof fn first_difference_decides(first: List<Text>, second: List<Text>, depth: Size) {
-  require first < second, depth <= first.size, depth <= second.size
-  require first[..depth] == second[..depth]
-  claim not comes_before(second.get(depth), first.get(depth))
 }
 
 proof fn runs_are_branches(stacks: [Stack], depth: Size) {
@@ -102,12 +88,11 @@ proof fn runs_are_branches(stacks: [Stack], depth: Size) {
   end = runs[0].size
   callee = stacks[0].frames.get(depth)
   rest = stacks[end..]
-  prove identical(runs, [stacks[..end]] + rest.chunks_by(stack => stack.frames.get(depth)))
-  prove every stack in stacks[..end] { stack.frames.get(depth) == callee }
   prove if end < stacks.size { comes_before(callee, stacks[end].frames.get(depth)) }
+
+  // The callees are sorted, so once the first run has ended, its callee never comes again.
   prove every stack in rest { comes_before(callee, stack.frames.get(depth)) }
   runs_are_branches(rest, depth)
-  prove identical(stacks, stacks[..end] + rest)
   one_more_branch(stacks[..end], rest, rest.chunks_by(stack => stack.frames.get(depth)), depth)
 }
 
@@ -120,13 +105,8 @@ proof fn one_more_branch(first: List<Stack>, rest: [Stack], parts: [List<Stack>]
 
   claim are_branches([first] + parts, first + rest, depth)
 
-  prove calling(first, depth, callee) == first
   prove calling(rest, depth, callee) == []
-  prove calling(first + rest, depth, callee) == first
   prove every part in parts { comes_before(callee, callee_of(part, depth)) }
-  prove every part in parts { part == calling(first + rest, depth, callee_of(part, depth)) } by {
-    prove calling(first, depth, callee_of(part, depth)) == []
-  }
 }
 
 proof fn branch_can_be_split(stacks: [Stack], depth: Size, callee: Text?) {

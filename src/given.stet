@@ -76,7 +76,6 @@ proof fn lines_add_up(lines: [Stack], totals: Totals, frames: [Text], direction:
   if lines.size == 0 { return }
   first = lines[0].frames
   rest = without_stack(lines, first)
-  prove rest.size < lines.size
   prove every line in rest {
     fold_of(line.frames) != frames or not moved(lines_with(rest, line.frames), totals, direction)
   } by {

@@ -70,7 +70,6 @@ pub fn Graph.new(root: FlameBox, totals: Totals, width: Int) -> Graph {
       }
     }
 
-    invariant every each in boxes { has_footing(each, boxes, root) and each.row < rows }
     invariant every each in waiting { has_footing(each, boxes, root) }
 
     spec others = waiting
@@ -82,7 +81,6 @@ pub fn Graph.new(root: FlameBox, totals: Totals, width: Int) -> Graph {
         == placed.left.after + placed.box.children[..done].sum(each => each.total.after)
       invariant others.is_prefix_of(waiting) and waiting.size == others.size + done
       invariant every at in 0..done { waiting[others.size + at].is_child(placed, at) }
-      invariant every at in others.size..waiting.size { waiting[at].rests_on(placed) }
 
       waiting.push(Placed { box: child, row: placed.row + 1, left })
       left = left.plus(child.total)

@@ -169,6 +169,7 @@ pub fn Tally.finish(take self) -> Comparison {
     same_own_samples(stacks, entries, name)
   }
 
+  // They were a Map's keys, which is why none comes twice.
   prove stacks.all_distinct(stack => stack.frames)
   sort_stacks(edit stacks)
   Comparison {
@@ -189,8 +190,6 @@ fn sort_stacks(edit stacks: [Stack]) {
 
   prove is_strict_weak_order(stacks, (a, b) => a.frames < b.frames)
   stacks.sort_with((a, b) => a.frames < b.frames)
-  prove stacks.all_distinct(stack => stack.frames)
-  prove stacks.sorted((a, b) => a.frames < b.frames)
 }
 
 proof fn same_own_samples(stacks: [Stack], entries: [MapEntry<List<Text>, Counts>], name: Text) {

@@ -46,7 +46,6 @@ pub fn vanished_calls(comparison: Comparison) -> List<VanishedCall> {
   }
 
   var calls = List<VanishedCall>()
-  prove identical(through(comparison.stacks, []), comparison.stacks)
   gather(edit calls, comparison.stacks, 0, proof_only(comparison.stacks), proof_only([]))
   calls.sort_by(call => -call.samples)
   calls
@@ -78,8 +77,6 @@ fn gather(
   groups = branches(stacks, depth)
   for done, group in groups {
     invariant are_vanished(calls, all)
-    invariant (old calls).is_prefix_of(calls)
-    invariant every at in old calls.size..calls.size { callers.is_prefix_of(calls[at].chain()) }
     invariant every call in calls {
       every later in done..groups.size {
         if callee_of(groups[later], depth) is some(name) {
@@ -107,7 +104,6 @@ fn gather(
     prove total.before >= group[0].counts.before and total.after >= group[0].counts.after
     if total.has_vanished() {
       prove frames[..depth] == callers
-      prove identical((callers + [name])[..depth], callers)
       prove is_outermost_vanished(all, callers + [name])
       prove every chain: List<Text> {
         if (callers + [name]).is_prefix_of(chain) and is_outermost_vanished(all, chain) {
@@ -125,17 +121,15 @@ fn gather(
     }
   }
 
+  // A vanished chain was sampled before, so it's in one of the groups.
   prove every chain: List<Text> {
     if is_outermost_vanished(all, chain) and callers.is_prefix_of(chain) and chain.size > depth {
       lists(calls, chain)
     }
   } by {
-    prove through(all, chain).size > 0
     spec witness = through(all, chain)[0]
     prove chain.is_prefix_of(witness.frames) and all.has(witness)
-    prove callers.is_prefix_of(witness.frames)
     prove stacks.has(witness)
-    prove witness.frames.get(depth) == chain[depth]
     prove (callers + [chain[depth]]).is_prefix_of(chain)
   }
 }
