@@ -6,9 +6,11 @@
 - **What counts as growth?** Nothing in a profile says how much work its run did, so the command
   compares shares of each run. A slowdown that hits everything alike shows no change, as SPEC.md
   asks. It also follows that when one function gets much *faster*, the others' shares rise, and they
-  can be ranked though they take no longer than before.
+  can be ranked though they take no longer than before. That includes its own caller.
 - **Whose samples set a box's width?** Both runs', with each run counting for half. That is what
   leaves room for a call that vanished.
+- **Does every vanished call have to be named?** One that's narrower than `--min-width` and past
+  `--top` is only counted, as in "Vanished calls (10 of 12)". Either option can bring it back.
 
 ## Rules that always hold
 1. A box's count is exactly its own samples plus its children's, even when tiny children are merged.
@@ -18,7 +20,7 @@
 5. Folding recursion never moves a sample to another function, hides a function or invents a call.
 6. The function whose own share grew most is ranked first, however thinly it's spread over the graph.
 7. Every box rests on its caller and is as wide as its samples, and a call that vanished is still
-   shown.
+   shown: as a box, in the list, or at least in the list's count.
 
 ## Other rules
 - A line's count is its last word, so names may have spaces. Space around a name is dropped, and
@@ -27,13 +29,16 @@
 - Lines with the same stack add up. A profile's counts have to add up to between 1 and 2^63 - 1.
 - Only a run of calls that repeats straight away is folded, so `next;auth;next;handler` is kept.
 - Children are in byte order of their names, and the merged box comes last. A single tiny child
-  becomes "(1 small call)" too. A merged box's own samples are all that it holds.
+  becomes "(1 small call)" too. A merged box's own samples are all that it holds. A box of exactly
+  `--min-width` isn't tiny.
 - A color's strength is the change in own share, as a part of the whole box in the run where the box
-  is larger. It steps up at 10%, 30% and 55%.
+  is larger. It steps up on reaching 10%, 30% and 55%.
 - Culprits that tie go by name. A culprit's rank is written on the boxes where it grew, if it fits.
-- A culprit is marked "may be noise" if its growth is within three standard errors. That takes each
+  If it grew equally in several stacks, "grew most under" takes the first by name.
+- A culprit is marked "may be noise" if its growth is at most three standard errors. That takes each
   count to be a number of samples, and doesn't change its rank.
 - A call has vanished if no stack after the slowdown begins with its chain of callers and itself. The
-  list has only the outermost such calls, largest first, and `--top` limits it too.
+  list has only the outermost such calls, largest first, and `--top` limits it too. Ties go by their
+  chains' names. With `--top 0`, each list still has its heading and its count.
 - `-o` refuses to replace a profile that's named on the command line, and a run that fails before
   the picture is complete leaves the old file as it was.

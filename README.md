@@ -37,21 +37,47 @@ line or a file that can't be read, and 3 if the output can't be written.
 - **Culprits** are ranked by the growth in their own share, added up over all of their callers.
 
 ## How sure it is
-These are proved for every input, about the numbers that the picture is drawn from:
-- A box's count is exactly its own samples plus its children's, in each run, even when tiny children
-  are merged. The bottom box's count is all of the samples that were read.
-- A function isn't ranked, and has no red box, unless a folded stack in which it was the one running
-  took a larger share. So a caller is never blamed for what it calls.
-- If every folded stack is the same share of both runs, every box is gray and nothing is ranked.
-- The full ranking has just the functions whose own share grew, with their exact counts, and the
-  largest growth comes first.
-- Folding keeps the function that was running, hides no function, invents no call, leaves no run of
-  calls that repeats straight away, and doesn't change a stack that has none.
+The proofs start at the profiles' lines once each is parsed, before any folding or merging. They end
+at the numbers and names that the picture and the lists are written from. In between, these are
+proved for every input:
+- **No sample is lost or counted twice.** Each folded stack appears once, in sorted order, with the
+  samples of just the lines that fold to it. Every function keeps its own samples.
+- **A box's count is exactly its own samples plus its children's,** in each run, even when tiny
+  children are merged. The bottom box's count is all of the samples.
+- **Each call that's at least `--min-width` wide has exactly one box,** with all of its samples, and
+  children are in order of name. The rest are merged into at most one box, which comes last.
+- **Every box is placed one row above its caller,** just right of its earlier siblings, and doesn't
+  stick out. That's in samples, and not yet in pixels.
+- **A caller is never blamed for what it calls.** A function isn't ranked, and has no red box, unless
+  a stack that ends in it, as it's written in the profiles, took a larger share.
+- **Identical proportions show no change.** If every stack, as it's written, is the same share of
+  both profiles, every box is gray and nothing is ranked.
+- **A color** is red just when the box's own share grew, and steps up at exactly 10%, 30% and 55%.
+- **The ranking** has just the functions whose own share grew, each once, with their exact counts.
+  The largest growth comes first, and ties go by name. `--top` keeps the first of them, and the
+  report has the full count. The rank that's chosen for a box is its function's place in that list,
+  and only a box where it grew gets one.
+- **"Grew most under"** leads to a stack in which the culprit was running and grew, and it grew no
+  more in any other.
+- **The vanished calls** are exactly the outermost calls that were sampled before and not after, each
+  once, with all of their samples, largest first. `--top` keeps the first of them.
+- **Folding** keeps the function that was running, hides no function, invents no call, leaves no run
+  of calls that repeats straight away, and doesn't change a stack that has none.
+- **Nothing is saved** until the check that `-o` isn't a profile has passed and the picture is drawn.
 
-These are only tested, mostly by reading the SVG back and comparing it with an exact model
-(test/model.py): reading the files, gathering stacks that begin alike into one box, which children
-count as tiny, finding vanished calls, and drawing it all. Example tests cover the strength of a
-color, "grew most under", "may be noise" and the escaping of names.
+The proofs are about runs that finish. They don't rule out an overflow or an index that's out of
+range, which is checked at run time and would stop the program.
+
+These are only tested, mostly by reading the SVG and the printed lists back and comparing them with
+an exact model (test/model.py):
+- reading and parsing the files, and passing the options and each step's results on to the next;
+- writing it all out: pixels, percentages, labels, hatching, headings, and that no box is drawn twice;
+- the number in "(6 small calls)", "may be noise", and ties in "grew most under" and among vanished
+  calls.
+
+Example tests cover the escaping of names, the exit codes, and the check that `-o` isn't a profile. A
+simulation kills a run, cuts its power and fails its disk, to test that it leaves either the old
+picture or the whole new one.
 
 Two profiles of a million stacks each, 1 GB in all, take about 20 seconds and 4 GB of memory. A stack
 that's still 100,000 calls deep after folding takes 14 seconds, and a much deeper one can run out of
