@@ -31,3 +31,7 @@ expect_text err 'no such file or folder'
 
 expect_exit 0 "$PROGRAM" --help
 expect_text out usage
+
+cp before kept
+expect_exit 2 "$PROGRAM" - after -o before < before
+cmp before kept
