@@ -1,0 +1,53 @@
+#!/bin/bash
+# Tries $PROGRAM with the links, redirections and descriptors that can lead to a file. A simulated
+# machine doesn't have them all.
+set -eu
+
+failed=0
+report() {
+  echo "$1"
+  failed=1
+}
+
+# The first line is blank, so that a shell can read it and leave the same samples.
+printf '\nmain;parse 3\nmain;render 1\n' > original
+printf 'main;parse 3\nmain;render 5\n' > other
+flamediff() { "$PROGRAM" "$@"; }
+
+# Runs flamediff with the operands in $1 and the output $3, inside the command in $2.
+run() {
+  rm -f profile soft hard
+  cp original profile
+  ln -s profile soft
+  ln profile hard
+  command=${2/RUN/flamediff $1 -o $3}
+  code=0
+  eval "$command" > out 2> err || code=$?
+  cmp -s profile original || report "$command: the profile was replaced"
+}
+
+# However a profile is read, -o can't replace it, and can still replace another file.
+while IFS='|' read -r input context; do
+  for operands in "$input other" "other $input"; do
+    for output in profile ./profile '"$PWD/profile"' soft hard; do
+      run "$operands" "$context" "$output"
+      [ "$code" = 2 ] && grep -q 'would replace a profile' err || report "$command: not refused"
+    done
+
+    echo old > graph.svg
+    run "$operands" "$context" graph.svg
+    [ "$code" = 0 ] && grep -q '</svg>' graph.svg || report "$command: not saved"
+  done
+done <<'WAYS'
+profile|RUN
+soft|RUN
+hard|RUN
+/dev/stdin|RUN < profile
+/dev/fd/3|RUN 3< profile
+-|RUN < profile
+-|RUN < soft
+-|RUN <> profile
+-|{ read -r; RUN; } < profile
+WAYS
+
+exit "$failed"
