@@ -40,5 +40,5 @@
 - A call has vanished if no stack after the slowdown begins with its chain of callers and itself. The
   list has only the outermost such calls, largest first, and `--top` limits it too. Ties go by their
   chains' names. With `--top 0`, each list still has its heading and its count.
-- `-o` refuses to replace a profile that's named on the command line, and a run that fails before
-  the picture is complete leaves the old file as it was.
+- `-o` refuses to replace either profile, even by a link or if it's read as `- < FILE`. A run that
+  fails before the picture is complete leaves the old file as it was.
