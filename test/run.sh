@@ -35,3 +35,6 @@ expect_text out usage
 cp before kept
 expect_exit 2 "$PROGRAM" - after -o before < before
 cmp before kept
+
+expect_exit 0 "$PROGRAM" before after -o /dev/stdout
+cmp out graph.svg
