@@ -50,4 +50,31 @@ hard|RUN
 -|{ read -r; RUN; } < profile
 WAYS
 
+# Wherever the picture is sent, it arrives with nothing else in it. The ranking is printed whenever
+# standard output is free for it.
+flamediff original other > picture
+flamediff original other -o graph.svg > ranking
+: > nothing
+ln -s /dev/stdout to_stdout
+while IFS=: read -r expected_out context output; do
+  rm -f got
+  run 'original other' "$context" "$output"
+  [ "$code" = 0 ] && cmp -s got picture || report "$command: the picture isn't as it was drawn"
+  cmp -s out "$expected_out" || report "$command: expected it to print $expected_out"
+done <<'WAYS'
+ranking:RUN:got
+ranking:RUN 2> got:/dev/stderr
+ranking:RUN 3> got:/dev/fd/3
+ranking:{ RUN 3>&1 >&4 | cat > got; } 4>&1:/dev/fd/3
+nothing:RUN > got:got
+nothing:RUN > got:/dev/stdout
+nothing:RUN > got:/dev/fd/1
+nothing:RUN > got:to_stdout
+nothing:RUN > got 2>&1:/dev/stderr
+nothing:RUN > got 3>&1:/dev/fd/3
+nothing:RUN | cat > got:/dev/stdout
+nothing:RUN | cat > got:to_stdout
+nothing:RUN 3>&1 | cat > got:/dev/fd/3
+WAYS
+
 exit "$failed"
