@@ -42,3 +42,4 @@
   chains' names. With `--top 0`, each list still has its heading and its count.
 - `-o` refuses to replace either profile, even by a link or if it's read as `- < FILE`. A run that
   fails before the picture is complete leaves the old file as it was.
+- If `-o` leads to standard output, as /dev/stdout does, only the picture is printed.

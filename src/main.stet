@@ -86,6 +86,11 @@ fn would_replace(out: Path, input: Path) -> Bool {
   io.is_same_file(input, out) and io.stat(out)?.kind == :file
 }
 
+// The ranking takes the picture's place on standard output, unless -o leads there too.
+fn should_print_ranking(options: Options) -> Bool {
+  options.out is some(out) and not io.is_same_file(out.path(), "/dev/stdout")
+}
+
 fn run(options: Options) {
   // Nothing is saved until the output has been checked and the whole picture has been drawn.
   claim never uses files except [files.read, io.save_or_print]
@@ -104,8 +109,9 @@ fn run(options: Options) {
 
   svg = picture.draw(comparison, report, settings)
   {
+    prints_ranking = should_print_ranking(options)
     io.save_or_print(options.out?.path(), add => add(svg))
-    if options.out is not none { io.with_stdout(add => add(report.text())) }
+    if prints_ranking { io.with_stdout(add => add(report.text())) }
   } catch e {
     fail Failure.write_failed("{e}")
   }
