@@ -38,3 +38,6 @@ cmp before kept
 
 expect_exit 0 "$PROGRAM" before after -o /dev/stdout
 cmp out graph.svg
+
+ln -s loop loop
+expect_exit 3 "$PROGRAM" before after -o loop
