@@ -77,4 +77,15 @@ nothing:RUN | cat > got:to_stdout
 nothing:RUN 3>&1 | cat > got:/dev/fd/3
 WAYS
 
+# The exit code says whether it was a profile or the output that couldn't be used.
+ln -s loop loop
+for bad in loop loop/file missing/file other/file . "$(printf 'x%.0s' {1..300})"; do
+  run 'original other' RUN "$bad"
+  [ "$code" = 3 ] || report "$command: expected exit code 3, but got $code"
+  for operands in "$bad other" "other $bad"; do
+    run "$operands" RUN graph.svg
+    [ "$code" = 2 ] || report "$command: expected exit code 2, but got $code"
+  done
+done
+
 exit "$failed"
