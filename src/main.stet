@@ -71,19 +71,18 @@ fn read_profiles(options: Options) -> Comparison {
 
 fn refuse_to_overwrite_input(options: Options) {
   out = options.out else return
+  existing = io.stat(out.path()) catch e { fail Failure.write_failed("{e}") }
+
+  // Only a regular file is replaced. A terminal, say, can be both read and written.
+  if existing?.kind != :file { return }
   for side in Side.all {
     // Standard input may be redirected from the same file.
     input: Path = options.input(side).path() else "/dev/stdin"
-    is_input = would_replace(out.path(), input) catch e { fail Failure.cannot_start("{e}") }
+    is_input = io.is_same_file(input, out.path()) catch e { fail Failure.cannot_start("{e}") }
     if is_input {
       fail Failure.cannot_start("{out.text()}: the output would replace a profile")
     }
   }
-}
-
-// Only a regular file is replaced. A terminal, say, can be both read and written.
-fn would_replace(out: Path, input: Path) -> Bool {
-  io.is_same_file(input, out) and io.stat(out)?.kind == :file
 }
 
 // The ranking takes the picture's place on standard output, unless -o leads there too.
