@@ -39,6 +39,16 @@ test "$(grep -c 'class="box' graph.svg)" = 5
 awk 'BEGIN { for (depth = 0; depth < 20000; depth++) printf "f%d;", depth; print "top 1" }' > after
 expect_culprit top
 
+# 500 samples of an interpreter, whose recursion takes varied paths and so mostly doesn't fold.
+awk 'BEGIN {
+  srand(1)
+  for (line = 0; line < 500; line++) {
+    for (depth = 0; depth < 5000; depth++) printf "eval;eval_%d;", rand() * 8
+    print "lookup 1"
+  }
+}' > after
+(ulimit -t 40; expect_culprit lookup)
+
 # The largest counts.
 echo 'a 9223372036854775807' > before
 echo 'b 9223372036854775807' > after
