@@ -1,0 +1,56 @@
+#!/usr/bin/env python3
+"""Checks that the time goes by how many frames a profile has, and not by how deep its stacks are."""
+import os
+import random
+import resource
+import subprocess
+
+FRAMES, SHALLOW, DEEP = 100_000, 100, 50_000
+
+
+def all_different(depth):
+    return [f"f{at}" for at in range(depth)]
+
+
+def interpreter(depth):
+    rng = random.Random(depth)
+    return [f"eval_{rng.randrange(8)}" if at % 2 else "eval" for at in range(depth)]
+
+
+def nearly_repeating(depth):
+    """Three functions that come close to repeating at every length, and never do (Thue's word)."""
+    parity = [bin(at).count("1") % 2 for at in range(depth + 1)]
+    return ["abc"[parity[at + 1] - parity[at]] for at in range(depth)]
+
+
+def recursion_on_top(depth):
+    return all_different(depth // 2) + ["abcde"[at % 5] for at in range(depth // 2)]
+
+
+def recursion_all_along(depth):
+    return [f"f{at // 10}_{at % 3}" for at in range(depth)]
+
+
+def one_long_repeat(depth):
+    return all_different(depth // 2) * 2
+
+
+def cpu_seconds(shape, depth):
+    """Every line has its own boxes, so there's as much to draw at any depth."""
+    stack = shape(depth)
+    for name, frames in (("before", stack[:-1]), ("after", stack)):
+        with open(name, "w") as file:
+            file.writelines(f"main{line};{';'.join(frames)} 1\n" for line in range(FRAMES // depth))
+    start = sum(resource.getrusage(resource.RUSAGE_CHILDREN)[:2])
+    command = [os.environ["PROGRAM"], "before", "after", "--min-width", "0"]
+    subprocess.run(command, stdout=subprocess.DEVNULL, check=True)
+    return sum(resource.getrusage(resource.RUSAGE_CHILDREN)[:2]) - start
+
+
+failed = False
+for shape in (all_different, interpreter, nearly_repeating, recursion_on_top, recursion_all_along,
+              one_long_repeat):
+    shallow, deep = cpu_seconds(shape, SHALLOW), cpu_seconds(shape, DEEP)
+    print(f"{shape.__name__}: {shallow:.2f} s in shallow stacks, and {deep:.2f} s in deep ones")
+    failed |= deep > 5 * shallow
+exit(failed)
