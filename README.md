@@ -80,5 +80,5 @@ simulation kills a run, cuts its power and fails its disk, to test that it leave
 picture or the whole new one.
 
 Two profiles of a million stacks each, 1 GB in all, take about 20 seconds and 4 GB of memory. A stack
-that's still 100,000 calls deep after folding takes 14 seconds, and a much deeper one can run out of
-stack space, which stops the program.
+that's still 100,000 calls deep after folding takes under a second, and a much deeper one can run out
+of stack space, which stops the program.

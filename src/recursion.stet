@@ -4,13 +4,7 @@
 // a;b;c. It would be simpler to jump back to a function whenever it's seen again, but that drops
 // the calls in between, and they needn't be recursion at all, as in next;auth;next;handler.
 import ./folded { Frames }
-
-// Whether the `period` frames just before `end` repeat the `period` frames before them.
-spec fn repeats(frames: [Text], end: Int, period: Int) -> Bool {
-  0 < period
-    and 2 * period <= end <= frames.size
-    and frames[end - 2 * period..end - period] == frames[end - period..end]
-}
+import ./repeats { Folding, repeats, without_repeat }
 
 spec fn has_no_repeat(frames: [Text]) -> Bool {
   every end in 0..=frames.size {
@@ -30,16 +24,6 @@ pub spec fn fold_of(frames: [Text]) -> List<Text> {
   without_repeat(fold_of(frames[..frames.size - 1]) + [name], 1)
 }
 
-// Tries each length of run, from `period` up.
-spec fn without_repeat(frames: [Text], period: Int) -> List<Text> {
-  decreases frames.size + 1 - period
-  claim result.last() == frames.last()
-
-  if period > frames.size { return frames }
-  if repeats(frames, frames.size, period) { return frames[..frames.size - period] }
-  without_repeat(frames, period + 1)
-}
-
 pub fn fold(frames: Frames) -> Frames {
   claim result == fold_of(frames)
 
@@ -54,41 +38,19 @@ pub fn fold(frames: Frames) -> Frames {
   claim has_no_repeat(result)
   claim if has_no_repeat(frames) { result == frames }
 
-  var kept = List<Text>()
+  var folding = Folding()
   for done, name in frames {
     // This is why a new frame can only make a repeat at the very end.
-    invariant has_no_repeat(kept)
-    invariant kept == fold_of(frames[..done])
-    invariant kept.last() == frames[..done].last()
-    invariant if has_no_repeat(frames) { kept == frames[..done] }
+    invariant has_no_repeat(folding.frames)
+    invariant folding.frames == fold_of(frames[..done])
+    invariant if has_no_repeat(frames) { folding.frames == frames[..done] }
 
-    kept.push(name)
-    if repeat_at_end(kept) is some(period) {
-      prove if has_no_repeat(frames) { repeats(frames, done + 1, period) }
-      kept.truncate(kept.size - period)
-    }
+    folding.push(name)
+    spec dropped = done + 1 - folding.frames.size
+    prove if has_no_repeat(frames) and dropped > 0 { repeats(frames, done + 1, dropped) }
   }
 
-  kept
-}
-
-// Returns the length of the shortest run of frames that comes twice at the end.
-fn repeat_at_end(frames: [Text]) -> Size? {
-  claim if result is some(period) { repeats(frames, frames.size, period) }
-  claim if result is none {
-    every period in 1..=frames.size { not repeats(frames, frames.size, period) }
-  }
-
-  claim without_repeat(frames, 1) == frames[..frames.size - (result else 0)]
-
-  end = frames.size
-  for period in 1..end / 2 + 1 {
-    invariant without_repeat(frames, 1) == without_repeat(frames, period)
-
-    if frames[end - 2 * period..end - period] == frames[end - period..] { return period }
-  }
-
-  none
+  folding.finish()
 }
 
 // Each letter is a function.
