@@ -42,6 +42,12 @@ test "a vanished call keeps its place, and is marked" {
   expect box_named(all, each("kept", "later (new)")).contains(`class="box"`)
 }
 
+test "a call that's only folded away in one run is neither vanished nor new" {
+  (before, after) = each((5, 0), (0, 5))
+  all = drawn([("even;odd;even", before, after), ("even;odd;even;odd", after, before)])
+  expect not all.any(box => box.contains("vanished") or box.contains("(new)"))
+}
+
 test "a culprit's rank is on the boxes where it grew" {
   all = drawn([("a;alloc", 10, 50), ("b;alloc", 20, 10), ("tiny", 1, 3), ("c", 69, 37)])
   expect all.count(box => box.contains(">#1 alloc</text>")) == 1

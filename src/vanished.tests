@@ -20,3 +20,11 @@ test "a vanished call is listed once, with all that it called" {
 test "a call hasn't vanished while anything that it calls is sampled" {
   expect vanished_calls(compare([("main", 5, 0), ("main;work", 0, 5)])) == []
 }
+
+test "a call hasn't vanished just because the recursion that it's in went further" {
+  expect vanished_calls(compare([("even;odd;even", 5, 0), ("even;odd;even;odd", 0, 5)])) == []
+
+  comparison = compare([("eval;apply;eval;lookup", 5, 0), ("eval;apply;eval;apply;add", 0, 5)])
+  expect vanished_calls(comparison)
+    == [VanishedCall { name: "lookup", callers: ["eval", "apply", "eval"], samples: 5 }]
+}
