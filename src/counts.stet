@@ -11,6 +11,13 @@ pub fn Counts.plus(self, other: Counts) -> Counts {
   Counts { before: @before + other.before, after: @after + other.after }
 }
 
+pub fn Counts.of_run(self, side: Side) -> Count {
+  match side {
+    :before => @before
+    :after => @after
+  }
+}
+
 pub fn Counts.has_vanished(self) -> Bool { @before > 0 and @after == 0 }
 
 // The number of samples in the whole of each run. Every share is a fraction of one of these.

@@ -1,9 +1,9 @@
 // SPEC.md's rules speak of the profiles as they're given, where a stack may be on many lines and
 // recursion isn't folded yet. This states their conditions that way, and carries them through
 // folding. Only claims use it.
-import ./counts { Totals }
+import ./counts { Side, Totals }
 import ./profiles { Comparison, Stack, after_in, before_in, folding_to }
-import ./recursion { fold_of }
+import ./recursion { fold_of, passes_through }
 
 spec fn lines_with(lines: [Stack], frames: [Text]) -> List<Stack> {
   lines.filter(line => line.frames == frames)
@@ -28,6 +28,13 @@ pub spec fn never_rose_itself(comparison: Comparison, name: Text) -> Bool {
     if line.frames.last() == name {
       growth_in(lines_with(comparison.given, line.frames), comparison.totals) <= 0
     }
+  }
+}
+
+// Whether any sample of this run was taken inside this chain of calls.
+pub spec fn is_sampled(comparison: Comparison, side: Side, chain: [Text]) -> Bool {
+  any line in comparison.given {
+    line.counts.of_run(side) > 0 and passes_through(line.frames, chain)
   }
 }
 

@@ -24,6 +24,12 @@ pub spec fn fold_of(frames: [Text]) -> List<Text> {
   without_repeat(fold_of(frames[..frames.size - 1]) + [name], 1)
 }
 
+// Whether the stack makes this chain of calls on its way up, even if folding then drops it. So
+// a;b;a;b passes through a;b;a.
+pub spec fn passes_through(frames: [Text], chain: [Text]) -> Bool {
+  any depth in 0..=frames.size { fold_of(frames[..depth]) == chain }
+}
+
 pub fn fold(frames: Frames) -> Frames {
   claim result == fold_of(frames)
 

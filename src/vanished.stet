@@ -1,6 +1,7 @@
 // Finds the calls that were sampled before, and not at all after.
 import ./branches { begin_alike, branches, callee_of, calling }
 import ./counts { Count, Counts }
+import ./given { is_sampled }
 import ./profiles { Comparison, Stack, after_in, are_in_order, before_in, total_of }
 
 // `samples` includes all that the call went on to call, which isn't listed again.
@@ -40,6 +41,9 @@ pub fn vanished_calls(comparison: Comparison) -> List<VanishedCall> {
   claim every chain: List<Text> {
     if is_outermost_vanished(comparison.stacks, chain) { lists(result, chain) }
   }
+
+  // A call that's still being made is never said to have vanished, however its stacks are folded.
+  claim every call in result { not is_sampled(comparison, :after, call.chain()) }
 
   claim every later in 0..result.size {
     every earlier in 0..later { result[earlier].samples >= result[later].samples }

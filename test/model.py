@@ -32,6 +32,9 @@ class Model:
         self.totals = self.samples(lambda stack: True)
         self.paths = {stack[:depth] for run in self.runs for stack, count in run if count
                       for depth in range(1, len(stack) + 1)}
+        # The chains of calls that each run made, including those that folding goes on to drop.
+        self.made = [{fold(stack[:depth]) for stack, count in run if count
+                      for depth in range(len(stack) + 1)} for run in (before, after)]
 
     def samples(self, wanted):
         return tuple(sum(count for stack, count in run if wanted(stack)) for run in self.runs)
@@ -60,22 +63,26 @@ class Model:
         variance = pooled * (1 - pooled) * sum(Fraction(1, total) for total in self.totals)
         return self.change(counts) ** 2 <= 9 * variance
 
+    def remark(self, paths):
+        was_made, is_made = (any(path in made for path in paths) for made in self.made)
+        return " (vanished)" if not is_made else " (new)" if not was_made else ""
+
     def boxes(self, min_width, path=(), x=MARGIN):
-        """Yields (row, x, name, own, total) for the box at `path` and all that rest on it."""
+        """Yields (row, x, name, remark, own, total) for the box at `path` and all on top of it."""
         own = self.samples(lambda stack: stack == path)
-        yield len(path), x, path[-1] if path else "all", own, self.below(path)
+        yield len(path), x, path[-1] if path else "all", self.remark([path]), own, self.below(path)
         tiny = []
         for child in sorted(each for each in self.paths if each[:-1] == path):
             counts = self.below(child)
             if self.width(counts) < min_width:
-                tiny.append(counts)
+                tiny.append(child)
             else:
                 yield from self.boxes(min_width, child, x)
                 x += self.width(counts)
         if tiny:
-            merged = tuple(map(sum, zip(*tiny)))
+            merged = tuple(map(sum, zip(*map(self.below, tiny))))
             name = "(1 small call)" if len(tiny) == 1 else f"({len(tiny)} small calls)"
-            yield len(path) + 1, x, name, merged, merged
+            yield len(path) + 1, x, name, self.remark(tiny), merged, merged
 
     def culprits(self):
         """Returns a (name, counts, callers) for each, as `vanished` does."""
@@ -89,7 +96,7 @@ class Model:
         return max(paths, key=lambda path: self.change(self.samples(lambda s: s == path)))[:-1]
 
     def vanished(self):
-        gone = {path for path in self.paths if self.below(path)[1] == 0}
+        gone = self.paths - self.made[1]
         calls = [(path[-1], self.below(path), path[:-1])
                  for path in sorted(gone) if path[:-1] not in gone]
         return sorted(calls, key=lambda call: -call[1][0])
@@ -129,7 +136,7 @@ def check_boxes(svg, model, min_width, top):
     expected = sorted(model.boxes(min_width))
     assert len(drawn) == len(expected)
     bottom = int(drawn[0][0].get("y"))
-    for (rect, group), (row, x, name, own, total) in zip(drawn, expected):
+    for (rect, group), (row, x, name, remark, own, total) in zip(drawn, expected):
         assert tooltip(group) == (name, total, own)
         assert int(rect.get("y")) == bottom - row * ROW_HEIGHT
         # Lengths are written to a hundredth of a pixel.
@@ -137,7 +144,8 @@ def check_boxes(svg, model, min_width, top):
         assert abs(float(rect.get("width")) - model.width(total)) < 0.0051
         assert rect.get("fill") == model.fill(own, total)
         check_label(group, name, model.change(own) > 0 and ranks.get(name), model.width(total))
-        assert ("vanished" in group.get("class")) == (total[1] == 0)
+        assert group.find(SVG + "title").text.startswith(f"{name}{remark}\n")
+        assert ("vanished" in group.get("class")) == (remark == " (vanished)")
 
 
 def check_number(text, unit, share):
@@ -236,6 +244,14 @@ def random_run(rng):
     return [(stack(), 1)] + lines
 
 
+def recursive_run(rng, cycle):
+    """Each stack goes some way around the same cycle of calls, and may then leave it."""
+    def stack():
+        laps = (cycle * 3)[:rng.randint(1, 3 * len(cycle))]
+        return laps + tuple(rng.sample(NAMES, rng.randint(0, 1)))
+    return [(stack(), 1)] + [(stack(), rng.choice([0, 1, 30])) for _ in range(rng.randint(0, 3))]
+
+
 def check_seed(seed):
     rng = random.Random(seed)
     min_width = rng.choice([0, 7, 61, 307])
@@ -256,6 +272,9 @@ def check_seed(seed):
     slow = before[0][0]
     svg = draw_and_check(before, before + [(slow, 500)], min_width)
     assert {tooltip(group)[0] for group in groups(svg, "culprit")} <= {slow[-1]}
+
+    cycle = tuple(rng.choices(NAMES, k=rng.randint(2, 5)))
+    draw_and_check(recursive_run(rng, cycle), recursive_run(rng, cycle), min_width)
 
 
 for seed in range(150):
