@@ -21,6 +21,7 @@
 6. The function whose own share grew most is ranked first, however thinly it's spread over the graph.
 7. Every box rests on its caller and is as wide as its samples, and a call that vanished is still
    shown: as a box, in the list, or at least in the list's count.
+8. A call that's still sampled is never said to have vanished, however its recursion is folded.
 
 ## Other rules
 - A line's count is its last word, so names may have spaces. Space around a name is dropped, and
@@ -37,9 +38,12 @@
   If it grew equally in several stacks, "grew most under" takes the first by name.
 - A culprit is marked "may be noise" if its growth is at most three standard errors. That takes each
   count to be a number of samples, and doesn't change its rank.
-- A call has vanished if no stack after the slowdown begins with its chain of callers and itself. The
-  list has only the outermost such calls, largest first, and `--top` limits it too. Ties go by their
-  chains' names. With `--top 0`, each list still has its heading and its count.
+- A call in the graph has vanished if no stack after the slowdown has a beginning that folds to its
+  chain of callers and itself. So `a;b;a;b` keeps `a;b;a` from vanishing, though it adds no samples
+  to that box. "(new)" is the same the other way around. A merged box is marked only if all of its
+  calls would be.
+- The list has only the outermost vanished calls, largest first, and `--top` limits it too. Ties go
+  by their chains' names. With `--top 0`, each list still has its heading and its count.
 - `-o` refuses to replace either profile, even by a link or if it's read as `- < FILE`. A run that
   fails before the picture is complete leaves the old file as it was.
 - If `-o` leads to standard output, as /dev/stdout does, only the picture is printed.

@@ -59,8 +59,9 @@ proved for every input:
   and only a box where it grew gets one.
 - **"Grew most under"** leads to a stack in which the culprit was running and grew, and it grew no
   more in any other.
-- **The vanished calls** are exactly the outermost calls that were sampled before and not after, each
-  once, with all of their samples, largest first. `--top` keeps the first of them.
+- **The vanished calls** are exactly the outermost calls in the folded stacks from before that no
+  sample after passes through, even in recursion that's folded away. Each comes once, with all of its
+  folded stacks' samples, largest first. `--top` keeps the first of them.
 - **Folding** keeps the function that was running, hides no function, invents no call, leaves no run
   of calls that repeats straight away, and doesn't change a stack that has none.
 - **Nothing is saved** until the check that `-o` isn't a profile has passed and the picture is drawn.
@@ -79,6 +80,7 @@ Example tests cover the escaping of names, the exit codes, and the check that `-
 simulation kills a run, cuts its power and fails its disk, to test that it leaves either the old
 picture or the whole new one.
 
-Two profiles of a million stacks each, 1 GB in all, take about 20 seconds and 4 GB of memory. A stack
+Two profiles of a million stacks each, 1 GB in all, take about 20 seconds and 4 GB of memory. If every
+stack has mutual recursion and few begin alike, allow up to three times as much of each. A stack
 that's still 100,000 calls deep after folding takes under a second, and a much deeper one can run out
 of stack space, which stops the program.

@@ -1,14 +1,17 @@
 // The tree of boxes that the graph draws, with the children that are too small to see merged.
 import ./branches { begin_alike, branches, callee_of, calling, comes_before }
-import ./counts { Counts, Totals }
+import ./chains { Trail }
+import ./counts { Counts, Runs, Totals }
 import ./given { has_same_proportions, never_rose_itself }
 import ./profiles { Comparison, Stack, after_in, are_in_order, before_in, total_of }
 
 // `merged` stands for that many tiny children of one caller, and all that they call.
 pub type Label = all | function(Text) | merged(Size)
 
+// `runs` may include one in which the box has no samples, because they were folded into a caller.
 pub type FlameBox {
   pub readonly label: Label,
+  pub readonly runs: Runs,
   pub readonly own: Counts,
   pub readonly total: Counts,
   pub readonly children: List<FlameBox>,
@@ -147,12 +150,14 @@ pub fn build(comparison: Comparison, min_width: MinWidth) -> FlameBox {
   }
 
   proof given.folding_invents_no_change(comparison)
-  box_of(:all, comparison.stacks, 0, comparison.totals, min_width)
+  box_of(:all, comparison.dropped.trail(), comparison.stacks, 0, comparison.totals, min_width)
 }
 
 // `stacks` are those that pass through the box, which stands for their first `depth` frames.
+// `trail` has followed those frames.
 fn box_of(
   label: Label,
+  trail: Trail,
   stacks: [Stack],
   depth: Size,
   totals: Totals,
@@ -173,7 +178,8 @@ fn box_of(
     if never_rose_in(stacks, name, totals) { not result.blames(name, totals) }
   }
 
-  var own = Counts {}, children = List<FlameBox>(), tiny = Counts {}, tiny_count: Size = 0
+  var own = Counts {}, children = List<FlameBox>()
+  var tiny = Counts {}, tiny_runs = Runs {}, tiny_count: Size = 0
   groups = branches(stacks, depth)
   for done, group in groups {
     invariant own.before + tiny.before + children.sum(child => child.total.before)
@@ -222,17 +228,26 @@ fn box_of(
     proof shares_add_up(group, totals)
     match group[0].frames.get(depth) {
       none => own = own.plus(counts)
-      some(_) if is_tiny(counts, totals, min_width) => {
+      some(callee) if is_tiny(counts, totals, min_width) => {
         tiny = tiny.plus(counts)
+        tiny_runs = tiny_runs.plus(trail.then(callee).runs(counts))
         tiny_count += 1
       }
-      some(callee) => children.push(box_of(:function(callee), group, depth + 1, totals, min_width))
+      some(callee) => children.push(
+        box_of(:function(callee), trail.then(callee), group, depth + 1, totals, min_width)
+      )
     }
   }
 
   prove has_wide_callees(children, stacks, depth, totals, min_width)
   if tiny_count > 0 {
-    children.push(FlameBox { label: :merged(tiny_count), own: tiny, total: tiny, children: [] })
+    children.push(FlameBox {
+      label: :merged(tiny_count),
+      runs: tiny_runs,
+      own: tiny,
+      total: tiny,
+      children: [],
+    })
   }
 
   prove has_wide_callees(children, stacks, depth, totals, min_width)
@@ -242,7 +257,8 @@ fn box_of(
   proof sum_by_pieces(stacks, groups, stack => own_part(stack, depth).before)
   proof sum_by_pieces(stacks, groups, stack => own_part(stack, depth).after)
   proof shares_add_up(stacks, totals)
-  FlameBox { label, own, total: total_of(stacks), children }
+  total = total_of(stacks)
+  FlameBox { label, runs: trail.runs(total), own, total, children }
 }
 
 proof fn shares_add_up(stacks: [Stack], totals: Totals) {

@@ -11,14 +11,25 @@ pub fn Counts.plus(self, other: Counts) -> Counts {
   Counts { before: @before + other.before, after: @after + other.after }
 }
 
-pub fn Counts.of_run(self, side: Side) -> Count {
+pub spec fn Counts.of_run(self, side: Side) -> Int {
   match side {
     :before => @before
     :after => @after
   }
 }
 
-pub fn Counts.has_vanished(self) -> Bool { @before > 0 and @after == 0 }
+// The runs in which a call was made.
+pub data Runs { before: Bool = false, after: Bool = false }
+
+pub fn Runs.only(side: Side) -> Runs { Runs { before: side is :before, after: side is :after } }
+
+pub spec fn Runs.has(self, side: Side) -> Bool {
+  if side is :before { @before } else { @after }
+}
+
+pub fn Runs.plus(self, other: Runs) -> Runs {
+  Runs { before: @before or other.before, after: @after or other.after }
+}
 
 // The number of samples in the whole of each run. Every share is a fraction of one of these.
 pub data Totals { before: Int, after: Int } where before > 0 and after > 0

@@ -2,7 +2,7 @@
 // recursion isn't folded yet. This states their conditions that way, and carries them through
 // folding. Only claims use it.
 import ./counts { Side, Totals }
-import ./profiles { Comparison, Stack, after_in, before_in, folding_to }
+import ./profiles { Comparison, Stack, after_in, before_in, folding_to, is_sampled }
 import ./recursion { fold_of, passes_through }
 
 spec fn lines_with(lines: [Stack], frames: [Text]) -> List<Stack> {
@@ -31,10 +31,59 @@ pub spec fn never_rose_itself(comparison: Comparison, name: Text) -> Bool {
   }
 }
 
-// Whether any sample of this run was taken inside this chain of calls.
-pub spec fn is_sampled(comparison: Comparison, side: Side, chain: [Text]) -> Bool {
-  any line in comparison.given {
-    line.counts.of_run(side) > 0 and passes_through(line.frames, chain)
+// A run made a call just if a folded stack that begins with it has samples, or folding dropped it.
+pub proof fn sampled_or_dropped(comparison: Comparison, side: Side, chain: List<Text>) {
+  spec is_in_a_stack = any stack in comparison.stacks {
+    stack.counts.of_run(side) > 0 and chain.is_prefix_of(stack.frames)
+  }
+
+  claim is_sampled(comparison.given, side, chain)
+    == (is_in_a_stack or comparison.dropped.has(side, chain))
+
+  prove every stack in comparison.stacks {
+    if stack.counts.of_run(side) > 0 and chain.is_prefix_of(stack.frames) {
+      is_sampled(comparison.given, side, chain)
+    }
+  } by {
+    if stack.counts.of_run(side) > 0 and chain.is_prefix_of(stack.frames) {
+      lines_behind(comparison.given, side, stack.frames)
+      prove every line in comparison.given {
+        passes_through(line.frames, fold_of(line.frames))
+      } by {
+        prove line.frames[..line.frames.size] == line.frames
+      }
+
+      prove is_sampled(comparison.given, side, stack.frames)
+      callers_are_sampled(comparison.given, side, stack.frames, chain)
+    }
+  }
+
+  prove every line in comparison.given {
+    if line.counts.of_run(side) > 0 and chain.is_prefix_of(fold_of(line.frames)) { is_in_a_stack }
+  } by {
+    lines_behind(comparison.given, side, fold_of(line.frames))
+  }
+}
+
+// A folded stack has samples just if one of the lines that fold to it does.
+proof fn lines_behind(lines: [Stack], side: Side, frames: [Text]) {
+  spec folded = folding_to(lines, frames)
+  claim ((if side is :before { before_in(folded) } else { after_in(folded) }) > 0)
+    == any line in lines {
+      line.counts.of_run(side) > 0 and fold_of(line.frames) == frames
+    }
+}
+
+pub proof fn callers_are_sampled(lines: [Stack], side: Side, chain: [Text], callers: [Text]) {
+  require callers.is_prefix_of(chain)
+  claim if is_sampled(lines, side, chain) { is_sampled(lines, side, callers) }
+
+  prove every line in lines {
+    if passes_through(line.frames, chain) { passes_through(line.frames, callers) }
+  } by {
+    if passes_through(line.frames, chain) {
+      recursion.passes_through_callers(line.frames, chain, callers)
+    }
   }
 }
 

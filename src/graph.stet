@@ -108,7 +108,7 @@ fn Graph.draw_box(self, placed: Placed, top: Int, ranks: Map<Text, Int>) -> Html
   shade = shades.shade_of(box, @totals)
 
   // The style sheet draws a vanished box hatched, in place of its shade.
-  class = if box.total.has_vanished() { "box vanished" } else { "box" }
+  class = if box.runs.after { "box" } else { "box vanished" }
 
   text = label_text(name_of(box), rank_of(box, @totals, ranks), width - label_padding - 1.0)
   label: Html = if text.is_empty() {
@@ -154,9 +154,9 @@ fn name_of(box: FlameBox) -> Text {
 }
 
 fn tooltip(box: FlameBox, totals: Totals) -> Text {
-  remark = if box.total.has_vanished() {
+  remark = if not box.runs.after {
     " (vanished)"
-  } else if box.total.before == 0 {
+  } else if not box.runs.before {
     " (new)"
   } else {
     ""

@@ -1,7 +1,8 @@
 // Merges the two profiles into one list of folded stacks, each with its count in both runs.
+import ./chains { Chains }
 import ./counts { Count, Counts, Side, Totals }
 import ./folded { Frames }
-import ./recursion { fold, fold_of }
+import ./recursion { fold, fold_of, passes_through }
 
 pub data Stack { frames: Frames, counts: Counts }
 
@@ -28,6 +29,30 @@ pub spec fn folding_to(lines: [Stack], frames: [Text]) -> List<Stack> {
   lines.filter(line => fold_of(line.frames) == frames)
 }
 
+// Whether any sample of this run was taken inside this chain of calls.
+pub spec fn is_sampled(lines: [Stack], side: Side, chain: [Text]) -> Bool {
+  any line in lines {
+    line.counts.of_run(side) > 0 and passes_through(line.frames, chain)
+  }
+}
+
+// Whether `dropped` has each sampled chain that folding took out, and none that wasn't sampled.
+spec fn were_dropped(dropped: Chains, lines: [Stack]) -> Bool {
+  every side: Side {
+    every chain: List<Text> {
+      if dropped.has(side, chain) {
+        is_sampled(lines, side, chain)
+      } else {
+        every line in lines {
+          if line.counts.of_run(side) > 0 and passes_through(line.frames, chain) {
+            chain.is_prefix_of(fold_of(line.frames))
+          }
+        }
+      }
+    }
+  }
+}
+
 pub fn total_of(stacks: [Stack]) -> Counts {
   claim result.before == stacks.sum(stack => stack.counts.before)
   claim result.after == stacks.sum(stack => stack.counts.after)
@@ -45,10 +70,12 @@ pub spec fn are_in_order(stacks: [Stack]) -> Bool {
 }
 
 // `given` has the lines of both profiles as they were read, unfolded and unmerged, so that claims
-// can start from those. It isn't kept at run time.
+// can start from those. It isn't kept at run time. `dropped` has the chains of calls that folding
+// took out of them.
 pub type Comparison {
   pub readonly stacks: List<Stack>,
   pub readonly totals: Totals,
+  pub readonly dropped: Chains,
   pub readonly given: ProofOnly<List<Stack>>,
 }
   claim are_in_order(@stacks)
@@ -66,12 +93,21 @@ pub type Comparison {
     own_before(@stacks, name) == own_before(@given, name)
       and own_after(@stacks, name) == own_after(@given, name)
   }
+  claim every line in @given {
+    line.counts == Counts {} or any stack in @stacks { stack.frames == fold_of(line.frames) }
+  }
+  claim were_dropped(@dropped, @given)
 
 pub data TooManySamples {}
 pub data NoSamples { side: Side }
 
 // The samples that have been read so far.
-pub type Tally { by_stack: Map<List<Text>, Counts>, total: Counts, given: ProofOnly<List<Stack>> }
+pub type Tally {
+  by_stack: Map<List<Text>, Counts>,
+  total: Counts,
+  dropped: Chains,
+  given: ProofOnly<List<Stack>>,
+}
   claim @total.before == @by_stack.values().sum(counts => counts.before)
   claim @total.after == @by_stack.values().sum(counts => counts.after)
   claim every frames, counts in @by_stack { frames.size > 0 and counts != Counts {} }
@@ -88,11 +124,15 @@ pub type Tally { by_stack: Map<List<Text>, Counts>, total: Counts, given: ProofO
         == @by_stack.entry_list()
           .sum(entry => if entry.key.last() == name { entry.value.after } else { 0 })
   }
+  claim every line in @given {
+    line.counts == Counts {} or @by_stack.has(fold_of(line.frames))
+  }
+  claim were_dropped(@dropped, @given)
 
 pub fn Tally.new() -> Tally {
   claim result.given.size == 0
 
-  Tally { by_stack: Map(), total: Counts {}, given: proof_only([]) }
+  Tally { by_stack: Map(), total: Counts {}, dropped: Chains(), given: proof_only([]) }
 }
 
 spec fn Tally.samples(self, side: Side, frames: List<Text>) -> Int {
@@ -136,7 +176,14 @@ pub fn Tally.add(edit self, side: Side, frames: Frames, count: Count) {
   @given = proof_only(@given + [Stack { frames, counts: added }])
   if count == 0 { return }
 
-  edit counts = @by_stack.get_or_insert(fold(frames), Counts {})
+  folded = fold(frames)
+  if folded.size < frames.size {
+    @dropped.add(side, frames)
+  } else {
+    proof recursion.nothing_was_dropped(frames)
+  }
+
+  edit counts = @by_stack.get_or_insert(folded, Counts {})
   counts = counts.plus(added)
   @total = @total.plus(added)
 }
@@ -175,6 +222,7 @@ pub fn Tally.finish(take self) -> Comparison {
   Comparison {
     stacks,
     totals: Totals { before: @total.before, after: @total.after },
+    dropped: take @dropped,
     given: @given,
   }
 }

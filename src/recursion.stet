@@ -18,7 +18,7 @@ spec fn calls(frames: [Text], caller: Text, callee: Text) -> Bool {
 
 // What `fold` returns. After each frame, it drops the shortest run that now comes twice at the end.
 pub spec fn fold_of(frames: [Text]) -> List<Text> {
-  claim result.last() == frames.last()
+  claim result.last() == frames.last() and result.size <= frames.size
 
   name = frames.last() else return []
   without_repeat(fold_of(frames[..frames.size - 1]) + [name], 1)
@@ -28,6 +28,34 @@ pub spec fn fold_of(frames: [Text]) -> List<Text> {
 // a;b;a;b passes through a;b;a.
 pub spec fn passes_through(frames: [Text], chain: [Text]) -> Bool {
   any depth in 0..=frames.size { fold_of(frames[..depth]) == chain }
+}
+
+pub proof fn passes_through_callers(frames: [Text], chain: [Text], callers: [Text]) {
+  require passes_through(frames, chain), callers.is_prefix_of(chain)
+  claim passes_through(frames, callers)
+
+  prove every depth in 0..=frames.size {
+    if fold_of(frames[..depth]) == chain { passes_through(frames, callers) }
+  } by {
+    if fold_of(frames[..depth]) == chain { was_reached(frames, depth, callers) }
+  }
+}
+
+proof fn was_reached(frames: [Text], depth: Int, callers: [Text]) {
+  require 0 <= depth <= frames.size, callers.is_prefix_of(fold_of(frames[..depth]))
+  decreases depth
+  claim passes_through(frames, callers)
+
+  if callers != fold_of(frames[..depth]) { was_reached(frames, depth - 1, callers) }
+}
+
+// A stack that folding doesn't shorten has no chains but its own beginnings.
+pub proof fn nothing_was_dropped(frames: [Text]) {
+  require fold_of(frames).size >= frames.size
+  decreases frames.size
+  claim every depth in 0..=frames.size { fold_of(frames[..depth]) == frames[..depth] }
+
+  if frames.size > 0 { nothing_was_dropped(frames[..frames.size - 1]) }
 }
 
 pub fn fold(frames: Frames) -> Frames {

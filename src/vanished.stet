@@ -1,8 +1,9 @@
 // Finds the calls that were sampled before, and not at all after.
 import ./branches { begin_alike, branches, callee_of, calling }
+import ./chains { Trail }
 import ./counts { Count, Counts }
-import ./given { is_sampled }
-import ./profiles { Comparison, Stack, after_in, are_in_order, before_in, total_of }
+import ./given
+import ./profiles { Comparison, Stack, after_in, are_in_order, before_in, is_sampled, total_of }
 
 // `samples` includes all that the call went on to call, which isn't listed again.
 pub data VanishedCall { name: Text, callers: List<Text>, samples: Count }
@@ -15,18 +16,18 @@ spec fn through(stacks: [Stack], chain: [Text]) -> List<Stack> {
 }
 
 // Whether the chain's last call was sampled only before, while its caller is still sampled after.
-spec fn is_outermost_vanished(stacks: [Stack], chain: [Text]) -> Bool {
+spec fn is_outermost_vanished(comparison: Comparison, chain: [Text]) -> Bool {
   chain.size > 0
-    and before_in(through(stacks, chain)) > 0
-    and after_in(through(stacks, chain)) == 0
-    and after_in(through(stacks, chain[..chain.size - 1])) > 0
+    and before_in(through(comparison.stacks, chain)) > 0
+    and not is_sampled(comparison.given, :after, chain)
+    and is_sampled(comparison.given, :after, chain[..chain.size - 1])
 }
 
 // Whether each of these calls did vanish, has its exact count, and is there only once.
-spec fn are_vanished(calls: [VanishedCall], stacks: [Stack]) -> Bool {
+spec fn are_vanished(calls: [VanishedCall], comparison: Comparison) -> Bool {
   calls.all_distinct(call => call.chain()) and every call in calls {
-    is_outermost_vanished(stacks, call.chain())
-      and call.samples == before_in(through(stacks, call.chain()))
+    is_outermost_vanished(comparison, call.chain())
+      and call.samples == before_in(through(comparison.stacks, call.chain()))
   }
 }
 
@@ -37,50 +38,56 @@ spec fn lists(calls: [VanishedCall], chain: [Text]) -> Bool {
 // Puts the largest first. It reads the stacks and not the boxes, so merging can't hide one.
 pub fn vanished_calls(comparison: Comparison) -> List<VanishedCall> {
   // The list has exactly the outermost calls that vanished.
-  claim are_vanished(result, comparison.stacks)
+  claim are_vanished(result, comparison)
   claim every chain: List<Text> {
-    if is_outermost_vanished(comparison.stacks, chain) { lists(result, chain) }
+    if is_outermost_vanished(comparison, chain) { lists(result, chain) }
   }
 
   // A call that's still being made is never said to have vanished, however its stacks are folded.
-  claim every call in result { not is_sampled(comparison, :after, call.chain()) }
+  claim every call in result { not is_sampled(comparison.given, :after, call.chain()) }
 
   claim every later in 0..result.size {
     every earlier in 0..later { result[earlier].samples >= result[later].samples }
   }
 
+  proof still_sampled(comparison, [])
   var calls = List<VanishedCall>()
-  gather(edit calls, comparison.stacks, 0, proof_only(comparison.stacks), proof_only([]))
+  gather(edit calls, comparison, comparison.dropped.trail(), comparison.stacks, 0)
   calls.sort_by(call => -call.samples)
   calls
 }
 
-// Adds what vanished above the chain `callers`, which has `depth` calls and is still sampled.
-// `stacks` are those of `all` that begin with it.
+// Adds what vanished above the chain that `trail` has followed, which has `depth` calls and is
+// still sampled. `stacks` are those that begin with it.
 fn gather(
   edit calls: List<VanishedCall>,
+  comparison: Comparison,
+  trail: Trail,
   stacks: [Stack],
   depth: Size,
-  all: ProofOnly<List<Stack>>,
-  callers: ProofOnly<List<Text>>,
 ) {
+  spec all = comparison.stacks
+  spec callers = trail.chain
   proved require are_in_order(stacks) and begin_alike(stacks, depth)
   proved require callers.size == depth and identical(stacks, through(all, callers))
-  proved require after_in(stacks) > 0 and every stack in all { stack.counts != Counts {} }
-  proved require are_vanished(calls, all)
+  proved require identical(trail.chains, comparison.dropped)
+  proved require is_sampled(comparison.given, :after, callers)
+  proved require are_vanished(calls, comparison)
   proved require every call in calls { not callers.is_prefix_of(call.chain()) }
-  claim are_vanished(calls, all)
+  claim are_vanished(calls, comparison)
   claim (old calls).is_prefix_of(calls)
   claim every at in old calls.size..calls.size { callers.is_prefix_of(calls[at].chain()) }
   claim every chain: List<Text> {
-    if is_outermost_vanished(all, chain) and callers.is_prefix_of(chain) and chain.size > depth {
+    if is_outermost_vanished(comparison, chain)
+        and callers.is_prefix_of(chain)
+        and chain.size > depth {
       lists(calls, chain)
     }
   }
 
   groups = branches(stacks, depth)
   for done, group in groups {
-    invariant are_vanished(calls, all)
+    invariant are_vanished(calls, comparison)
     invariant every call in calls {
       every later in done..groups.size {
         if callee_of(groups[later], depth) is some(name) {
@@ -93,7 +100,7 @@ fn gather(
       every chain: List<Text> {
         if callee_of(groups[earlier], depth) is some(name)
             and (callers + [name]).is_prefix_of(chain)
-            and is_outermost_vanished(all, chain) {
+            and is_outermost_vanished(comparison, chain) {
           lists(calls, chain)
         }
       }
@@ -106,28 +113,32 @@ fn gather(
     total = total_of(group)
     prove all.has(group[0])
     prove total.before >= group[0].counts.before and total.after >= group[0].counts.after
-    if total.has_vanished() {
+    next = trail.then(name)
+    proof still_sampled(comparison, callers + [name])
+    if not next.runs(total).after {
       prove frames[..depth] == callers
-      prove is_outermost_vanished(all, callers + [name])
+      prove is_outermost_vanished(comparison, callers + [name])
       prove every chain: List<Text> {
-        if (callers + [name]).is_prefix_of(chain) and is_outermost_vanished(all, chain) {
+        if (callers + [name]).is_prefix_of(chain) and is_outermost_vanished(comparison, chain) {
           chain == callers + [name]
         }
       } by {
-        nothing_is_left_above(all, callers + [name], chain)
+        nothing_is_left_above(comparison, callers + [name], chain)
       }
 
       calls.push(VanishedCall { name, callers: frames[..depth], samples: total.before })
       prove calls[calls.size - 1].chain() == callers + [name]
     } else {
-      prove not is_outermost_vanished(all, callers + [name])
-      gather(edit calls, group, depth + 1, all, proof_only(callers + [name]))
+      prove not is_outermost_vanished(comparison, callers + [name])
+      gather(edit calls, comparison, next, group, depth + 1)
     }
   }
 
   // A vanished chain was sampled before, so it's in one of the groups.
   prove every chain: List<Text> {
-    if is_outermost_vanished(all, chain) and callers.is_prefix_of(chain) and chain.size > depth {
+    if is_outermost_vanished(comparison, chain)
+        and callers.is_prefix_of(chain)
+        and chain.size > depth {
       lists(calls, chain)
     }
   } by {
@@ -145,7 +156,18 @@ proof fn one_call_further(all: [Stack], callers: [Text], name: Text) {
   )
 }
 
-proof fn nothing_is_left_above(all: [Stack], gone: [Text], chain: [Text]) {
-  require after_in(through(all, gone)) == 0, gone.is_prefix_of(chain)
-  claim chain == gone or after_in(through(all, chain[..chain.size - 1])) == 0
+proof fn still_sampled(comparison: Comparison, chain: List<Text>) {
+  claim is_sampled(comparison.given, :after, chain)
+    == (after_in(through(comparison.stacks, chain)) > 0 or comparison.dropped.has(:after, chain))
+
+  given.sampled_or_dropped(comparison, :after, chain)
+}
+
+proof fn nothing_is_left_above(comparison: Comparison, gone: [Text], chain: [Text]) {
+  require not is_sampled(comparison.given, :after, gone), gone.is_prefix_of(chain)
+  claim chain == gone or not is_sampled(comparison.given, :after, chain[..chain.size - 1])
+
+  if chain != gone {
+    given.callers_are_sampled(comparison.given, :after, chain[..chain.size - 1], gone)
+  }
 }
