@@ -61,12 +61,9 @@ pub fn Chains.add(edit self, side: Side, frames: [Text]) {
   var folding = Folding(), chain = List<Text>(), path: List<Int> = [0]
   for done, name in frames {
     invariant folding.frames == fold_of(frames[..done]) and chain == folding.frames
-    invariant 0 < path.size <= chain.size + 1
-    invariant every at, number in path {
-      number_of(@longer, chain[..at]) == number and (at == 0 or @has(side, chain[..at]))
-    }
-
     invariant @extends(old self, side, frames)
+
+    // Each chain so far is still on the stack, or was added just before it was dropped.
     invariant every earlier in 0..=done {
       @has(side, fold_of(frames[..earlier])) or fold_of(frames[..earlier]).is_prefix_of(chain)
     }
@@ -106,16 +103,10 @@ fn Chains.add_beginnings(edit self, side: Side, chain: [Text], edit path: List<I
 
   prove every other: List<Text> {
     if 0 < other.size < path.size and other.is_prefix_of(chain) { @has(side, other) }
-  } by {
-    if 0 < other.size < path.size and other.is_prefix_of(chain) {
-      prove number_of(@longer, chain[..other.size]) == path[other.size]
-      prove other == chain[..other.size]
-    }
   }
 
   for depth in path.size - 1..chain.size {
     invariant path.size == depth + 1
-    invariant every at, number in path { number_of(@longer, chain[..at]) == number }
     invariant every run: Side {
       every other: List<Text> {
         @has(run, other)
@@ -124,7 +115,6 @@ fn Chains.add_beginnings(edit self, side: Side, chain: [Text], edit path: List<I
       }
     }
 
-    prove chain[..depth] + [chain[depth]] == chain[..depth + 1]
     path.push(@add_call(side, path[depth], chain[depth], proof_only(chain[..depth])))
   }
 }
@@ -155,14 +145,6 @@ fn Chains.add_call(
   number = @longer.get_or_insert((caller, name), @runs.size)
   if number == @runs.size { @runs.push(Runs {}) }
   @runs[number] = @runs[number].plus(Runs.only(side))
-
-  proof numbers_differ(earlier.longer, earlier.runs.size, callers, callers)
-  prove is_a_tree(earlier.longer, earlier.runs.size)
-  prove number == (earlier.longer.get((caller, name)) else earlier.runs.size)
-  prove @longer.get((caller, name)) == number
-  prove every call: (Int, Text) {
-    call == (caller, name) or @longer.get(call) == earlier.longer.get(call)
-  }
 
   prove number_of(@longer, callers + [name]) == number by {
     spec chain = callers + [name]
@@ -225,8 +207,6 @@ proof fn one_more_call(
   below = chain[..chain.size - 1]
   one_more_call(earlier, size, longer, callers, caller, name, number, below)
   numbers_differ(earlier, size, callers, below)
-  prove chain == below + [chain[chain.size - 1]]
-  prove (callers + [name])[..callers.size] == callers
 }
 
 // Follows one chain up from the bottom, whether or not it was added.

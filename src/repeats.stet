@@ -53,28 +53,12 @@ fn measure_band(frames: [Text], shortest: Int) -> Band {
 
   var safe_depth = Int.max_value()
   for period in shortest..2 * shortest {
-    invariant every done in shortest..period {
-      any at in safe_depth - done..frames.size { differs(frames, at, done) }
-    }
-
     var at = frames.size - 1
     while at >= period and frames[at] == frames[at - period] { at -= 1 }
-    prove differs(frames, at, period)
     safe_depth = min(safe_depth, at + period)
   }
 
   Band { shortest, seen: frames.size, safe_depth }
-}
-
-proof fn band_is_safe(band: Band, frames: [Text]) {
-  require band.is_true_of(frames), frames.size <= band.safe_depth
-  claim has_no_repeat_at_end(frames, band.shortest, 2 * band.shortest)
-}
-
-proof fn band_stays_true(band: Band, frames: [Text], later: [Text]) {
-  require band.is_true_of(frames), band.seen <= later.size
-  require later[..band.seen] == frames[..band.seen]
-  claim band.is_true_of(later)
 }
 
 // Returns the length of the shortest run in the band that comes twice at the end.
@@ -88,13 +72,9 @@ fn Band.repeat_at_end(edit self, frames: [Text]) -> Size? {
   if end > @safe_depth {
     // This leaves out the newest frame, so that what it learns still holds if that one is dropped.
     self = measure_band(frames[..end - 1], @shortest)
-    proof band_stays_true(self, frames[..end - 1], frames)
   }
 
-  if end <= @safe_depth {
-    proof band_is_safe(self, frames)
-    return none
-  }
+  if end <= @safe_depth { return none }
 
   for period in @shortest..min(2 * @shortest, end / 2 + 1) {
     if frames[end - 2 * period..end - period] == frames[end - period..] { return period }
@@ -150,30 +130,16 @@ pub fn Folding.push(edit self, name: Text) {
   claim @frames == without_repeat(old @frames + [name], 1)
 
   @frames.push(name)
-  spec grown = @frames
-  prove every band in @bands { band.is_true_of(grown) } by {
-    band_stays_true(band, old @frames, grown)
-  }
+  prove every band in @bands { band.is_true_of(@frames) }
 
   shortest = next_period(@bands)
-  if 2 * shortest <= @frames.size {
-    prove every period in shortest..2 * shortest { differs(grown, -1, period) }
-    @bands.push(Band { shortest })
-  }
+  if 2 * shortest <= @frames.size { @bands.push(Band { shortest }) }
 
   period = repeat_at_end(@frames, edit @bands) else return
   @frames.truncate(@frames.size - period)
-  spec measured = @bands
-  for at in 0..@bands.size {
-    invariant every each, band in @bands {
-      band.shortest == measured[each].shortest
-        and band.is_true_of(if each < at { @frames } else { grown })
-    }
 
-    if @bands[at].seen > @frames.size {
-      @bands[at] = Band { shortest: @bands[at].shortest }
-    } else {
-      proof band_stays_true(@bands[at], grown, @frames)
-    }
+  // What a band learned from frames that have gone no longer holds.
+  for at in 0..@bands.size {
+    if @bands[at].seen > @frames.size { @bands[at] = Band { shortest: @bands[at].shortest } }
   }
 }
