@@ -35,8 +35,8 @@ awk 'BEGIN { for (depth = 0; depth < 500000; depth++) printf "even;odd;"; print 
 expect_culprit base
 test "$(grep -c 'class="box' graph.svg)" = 5
 
-# 20,000 different functions in one stack, which can't be folded.
-awk 'BEGIN { for (depth = 0; depth < 20000; depth++) printf "f%d;", depth; print "top 1" }' > after
+# 100,000 different functions in one stack, which can't be folded.
+awk 'BEGIN { for (depth = 0; depth < 100000; depth++) printf "f%d;", depth; print "top 1" }' > after
 expect_culprit top
 
 # 500 samples of an interpreter, whose recursion takes varied paths and so mostly doesn't fold.
