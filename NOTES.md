@@ -6,11 +6,23 @@
 - **What counts as growth?** Nothing in a profile says how much work its run did, so the command
   compares shares of each run. A slowdown that hits everything alike shows no change, as SPEC.md
   asks. It also follows that when one function gets much *faster*, the others' shares rise, and they
-  can be ranked though they take no longer than before. That includes its own caller.
+  can be ranked though they take no longer than before. That includes its own caller: if `a;b` falls
+  from 90 samples to 10 while `a` stays at 10, `a` is ranked first. The alternative is to be told
+  how much work each run did.
 - **Whose samples set a box's width?** Both runs', with each run counting for half. That is what
   leaves room for a call that vanished.
 - **Does every vanished call have to be named?** One that's narrower than `--min-width` and past
   `--top` is only counted, as in "Vanished calls (10 of 12)". Either option can bring it back.
+- **Should recursion that takes varied paths be folded?** An interpreter's `eval;add;eval;mul;eval`
+  isn't, so its graph stays tall. Jumping back to the first `eval` would fold it, but would hide
+  `add` and `mul`. The ranking is the same either way.
+- **Does a stack of over 100,000 calls after folding matter?** From about 115,000, the program
+  panics, with exit code 101, and saves nothing. It could refuse such a stack, or cut it short.
+- **Should `-o` refuse every file that looks like a profile?** `cat before | flamediff - after -o
+  before` replaces the profile, because a pipe doesn't say where its bytes came from.
+- **Should a last line with no line ending be refused?** It's accepted, so a file that's cut off in
+  the middle of a count gives no warning. Nor does a byte-order mark after the first line, or a file
+  whose lines end in CR alone: those characters become part of a name.
 
 ## Rules that always hold
 1. A box's count is exactly its own samples plus its children's, even when tiny children are merged.

@@ -32,8 +32,8 @@ line or a file that can't be read, and 3 if the output can't be written.
 - **Its color** is the change in its *own* samples, those in which it was the function running. Red
   grew, blue shrank and gray is the same. A hatched box has vanished.
 - **Recursion is folded:** `a;a;a` is drawn as `a`, and `a;b;a;b;c` as `a;b;c`.
-- **Children narrower than `--min-width`** become one box, such as "(6 small calls)". That doesn't
-  affect the lists below the graph.
+- **Children narrower than `--min-width`** become one box, such as "(6 small calls)". Its color is
+  the change in all that it holds. Merging doesn't affect the lists below the graph.
 - **Culprits** are ranked by the growth in their own share, added up over all of their callers.
 
 ## How sure it is
@@ -72,15 +72,19 @@ range, which is checked at run time and would stop the program.
 These are only tested, mostly by reading the SVG and the printed lists back and comparing them with
 an exact model (test/model.py):
 - reading and parsing the files, and passing the options and each step's results on to the next;
-- writing it all out: pixels, percentages, labels, hatching, headings, and that no box is drawn twice;
+- writing it all out: pixels, color codes, percentages, labels, headings, and that no box is drawn
+  twice;
+- which boxes are hatched, or marked "(new)";
 - the number in "(6 small calls)", "may be noise", and ties in "grew most under" and among vanished
   calls.
 
-Example tests cover the escaping of names, the exit codes, and the check that `-o` isn't a profile. A
-simulation kills a run, cuts its power and fails its disk, to test that it leaves either the old
-picture or the whole new one.
+Example tests cover the escaping of names and the exit codes. A script tries links, redirections and
+descriptors, to test that `-o` doesn't replace a profile and that the picture arrives intact. Nothing
+protects a profile that comes through a pipe. A simulation kills a run, cuts its power and fails
+its disk, to test that it leaves either the old picture or the whole new one. Another script tests
+that deep stacks take about as long as the same number of frames in shallow ones.
 
 Two profiles of a million stacks each, 1 GB in all, take about 20 seconds and 4 GB of memory. If every
 stack has mutual recursion and few begin alike, allow up to three times as much of each. A stack
-that's still 100,000 calls deep after folding takes under a second, and a much deeper one can run out
+that's still 100,000 calls deep after folding takes under a second, and one of about 115,000 runs out
 of stack space, which stops the program.
