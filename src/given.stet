@@ -53,8 +53,16 @@ pub proof fn sampled_or_dropped(comparison: Comparison, side: Side, chain: List<
         prove line.frames[..line.frames.size] == line.frames
       }
 
+      prove is_sampled(comparison.given, side, stack.frames)
       callers_are_sampled(comparison.given, side, stack.frames, chain)
     }
+  }
+
+  // The other way around, a chain that folding kept is in the stack that its line folds to.
+  prove every line in comparison.given {
+    if line.counts.of_run(side) > 0 and chain.is_prefix_of(fold_of(line.frames)) { is_in_a_stack }
+  } by {
+    lines_behind(comparison.given, side, fold_of(line.frames))
   }
 }
 
