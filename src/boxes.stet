@@ -1,8 +1,9 @@
 // The tree of boxes that the graph draws, with the children that are too small to see merged.
 import ./branches { begin_alike, branches, callee_of, calling, comes_before }
 import ./chains { Trail }
-import ./counts { Counts, Runs, Totals }
+import ./counts { Counts, Runs, Totals, Work }
 import ./given { has_same_proportions, never_rose_itself }
+import ./measure { Measure }
 import ./profiles { Comparison, Stack, after_in, are_in_order, before_in, total_of }
 
 // `merged` stands for that many tiny children of one caller, and all that they call.
@@ -39,25 +40,25 @@ fn is_tiny(counts: Counts, totals: Totals, min_width: MinWidth) -> Bool {
   pixels < min_width.pixels
 }
 
-// Whether this box and all that rest on it take the same share of both runs.
-spec fn FlameBox.is_steady(self, totals: Totals) -> Bool {
-  totals.is_steady(@own)
-    and totals.is_steady(@total)
-    and every child in @children { child.is_steady(totals) }
+// Whether this box and all that rest on it have the same samples per unit of work in both runs.
+spec fn FlameBox.is_steady(self, work: Work) -> Bool {
+  work.is_steady(@own)
+    and work.is_steady(@total)
+    and every child in @children { child.is_steady(work) }
 }
 
 // Whether this box, or one that rests on it, shows growth in the own samples of function `name`.
-spec fn FlameBox.blames(self, name: Text, totals: Totals) -> Bool {
-  (@label == :function(name) and totals.share_rose(@own.before, @own.after))
-    or any child in @children { child.blames(name, totals) }
+spec fn FlameBox.blames(self, name: Text, work: Work) -> Bool {
+  (@label == :function(name) and work.rose(@own.before, @own.after))
+    or any child in @children { child.blames(name, work) }
 }
 
-spec fn never_rose_in(stacks: [Stack], name: Text, totals: Totals) -> Bool {
-  every stack in stacks { stack.frames.last() != name or not stack.rose(totals) }
+spec fn never_rose_in(stacks: [Stack], name: Text, work: Work) -> Bool {
+  every stack in stacks { stack.frames.last() != name or not stack.rose(work) }
 }
 
-spec fn are_steady(stacks: [Stack], totals: Totals) -> Bool {
-  every stack in stacks { totals.is_steady(stack.counts) }
+spec fn are_steady(stacks: [Stack], work: Work) -> Bool {
+  every stack in stacks { work.is_steady(stack.counts) }
 }
 
 // A stack's samples are a box's own only if the stack ends there.
@@ -124,6 +125,8 @@ spec fn has_wide_callees(
 
 // Returns the box at the bottom.
 pub fn build(comparison: Comparison, min_width: MinWidth) -> FlameBox {
+  spec work = comparison.measure.work
+
   // Each call that's wide enough has one box, with all of its samples, and only the rest are
   // merged.
   claim result.shows(comparison.stacks, 0, comparison.totals, min_width)
@@ -133,24 +136,22 @@ pub fn build(comparison: Comparison, min_width: MinWidth) -> FlameBox {
   claim result.total.after == comparison.totals.after
 
   // Profiles with identical proportions show no change.
-  claim if are_steady(comparison.stacks, comparison.totals) { result.is_steady(comparison.totals) }
-  claim if has_same_proportions(comparison) { result.is_steady(comparison.totals) }
+  claim if are_steady(comparison.stacks, work) { result.is_steady(work) }
+  claim if has_same_proportions(comparison) { result.is_steady(work) }
 
   // A caller is never blamed for growth that belongs wholly to what it calls.
   claim every name: Text {
-    if never_rose_in(comparison.stacks, name, comparison.totals) {
-      not result.blames(name, comparison.totals)
-    }
+    if never_rose_in(comparison.stacks, name, work) { not result.blames(name, work) }
   }
 
   claim every name: Text {
-    if never_rose_itself(comparison, name) { not result.blames(name, comparison.totals) }
+    if never_rose_itself(comparison, name) { not result.blames(name, work) }
   } by {
     given.folding_invents_no_rise(comparison, name)
   }
 
   proof given.folding_invents_no_change(comparison)
-  box_of(:all, comparison.dropped.trail(), comparison.stacks, 0, comparison.totals, min_width)
+  box_of(:all, comparison.dropped.trail(), comparison.stacks, 0, comparison.measure, min_width)
 }
 
 // `stacks` are those that pass through the box, which stands for their first `depth` frames.
@@ -160,9 +161,11 @@ fn box_of(
   trail: Trail,
   stacks: [Stack],
   depth: Size,
-  totals: Totals,
+  measure: Measure,
   min_width: MinWidth,
 ) -> FlameBox {
+  spec totals = measure.totals
+  spec work = measure.work
   proved require are_in_order(stacks) and begin_alike(stacks, depth)
   proved require if label is :function(name) {
     depth > 0 and every stack in stacks { stack.frames[depth - 1] == name }
@@ -173,9 +176,9 @@ fn box_of(
   claim result.total.after == stacks.sum(stack => stack.counts.after)
   claim result.own.before == stacks.sum(stack => own_part(stack, depth).before)
   claim result.own.after == stacks.sum(stack => own_part(stack, depth).after)
-  claim if are_steady(stacks, totals) { result.is_steady(totals) }
+  claim if are_steady(stacks, work) { result.is_steady(work) }
   claim every name: Text {
-    if never_rose_in(stacks, name, totals) { not result.blames(name, totals) }
+    if never_rose_in(stacks, name, work) { not result.blames(name, work) }
   }
 
   var own = Counts {}, children = List<FlameBox>()
@@ -191,16 +194,16 @@ fn box_of(
     invariant own.after
       == groups[..done].sum(each => each.sum(stack => own_part(stack, depth).after))
     invariant if tiny_count == 0 { tiny == Counts {} }
-    invariant if are_steady(stacks, totals) {
-      totals.is_steady(own)
-        and totals.is_steady(tiny)
-        and every child in children { child.is_steady(totals) }
+    invariant if are_steady(stacks, work) {
+      work.is_steady(own)
+        and work.is_steady(tiny)
+        and every child in children { child.is_steady(work) }
     }
 
     invariant every name: Text {
-      if never_rose_in(stacks, name, totals) {
-        not (label == :function(name) and totals.share_rose(own.before, own.after))
-          and every child in children { not child.blames(name, totals) }
+      if never_rose_in(stacks, name, work) {
+        not (label == :function(name) and work.rose(own.before, own.after))
+          and every child in children { not child.blames(name, work) }
       }
     }
 
@@ -225,16 +228,16 @@ fn box_of(
 
     prove identical(group, calling(stacks, depth, callee_of(group, depth)))
     counts = total_of(group)
-    proof shares_add_up(group, totals)
+    proof changes_add_up(group, work)
     match group[0].frames.get(depth) {
       none => own = own.plus(counts)
-      some(callee) if is_tiny(counts, totals, min_width) => {
+      some(callee) if is_tiny(counts, measure.totals, min_width) => {
         tiny = tiny.plus(counts)
         tiny_runs = tiny_runs.plus(trail.then(callee).runs(counts))
         tiny_count += 1
       }
       some(callee) => children.push(
-        box_of(:function(callee), trail.then(callee), group, depth + 1, totals, min_width)
+        box_of(:function(callee), trail.then(callee), group, depth + 1, measure, min_width)
       )
     }
   }
@@ -256,16 +259,16 @@ fn box_of(
   proof sum_by_pieces(stacks, groups, stack => stack.counts.after)
   proof sum_by_pieces(stacks, groups, stack => own_part(stack, depth).before)
   proof sum_by_pieces(stacks, groups, stack => own_part(stack, depth).after)
-  proof shares_add_up(stacks, totals)
+  proof changes_add_up(stacks, work)
   total = total_of(stacks)
   FlameBox { label, runs: trail.runs(total), own, total, children }
 }
 
-proof fn shares_add_up(stacks: [Stack], totals: Totals) {
+proof fn changes_add_up(stacks: [Stack], work: Work) {
   spec before = stacks.sum(stack => stack.counts.before)
   spec after = stacks.sum(stack => stack.counts.after)
-  claim if are_steady(stacks, totals) { after * totals.before == before * totals.after }
-  claim if stacks.all(stack => not stack.rose(totals)) { not totals.share_rose(before, after) }
+  claim if are_steady(stacks, work) { after * work.before == before * work.after }
+  claim if stacks.all(stack => not stack.rose(work)) { not work.rose(before, after) }
 
-  if stacks.size > 0 { shares_add_up(stacks[..stacks.size - 1], totals) }
+  if stacks.size > 0 { changes_add_up(stacks[..stacks.size - 1], work) }
 }

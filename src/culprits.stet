@@ -1,24 +1,24 @@
-// Ranks the functions whose share of the run grew.
+// Ranks the functions whose samples per unit of work grew.
 //
 // A function is judged by its own samples, which are those in which it was the one running, added
 // up over all of its callers. Time in what it calls never counts against it.
-import ./counts { Counts, Totals }
+import ./counts { Counts, Work }
 import ./given { has_same_proportions, never_rose_itself }
 import ./profiles { Comparison, Stack, own_after, own_before }
 
 pub data Culprit { name: Text, own: Counts }
 
-pub spec fn own_share_rose(comparison: Comparison, name: Str) -> Bool {
-  comparison.totals.share_rose(
+pub spec fn own_samples_rose(comparison: Comparison, name: Str) -> Bool {
+  comparison.measure.work.rose(
     own_before(comparison.stacks, name),
     own_after(comparison.stacks, name),
   )
 }
 
-// The growth in the function's own share, in the units of `Totals.growth`.
+// The growth in the function's own samples, in the units of `Work.growth`.
 pub spec fn own_growth(comparison: Comparison, name: Str) -> Int {
-  own_after(comparison.given, name) * comparison.totals.before
-    - own_before(comparison.given, name) * comparison.totals.after
+  own_after(comparison.given, name) * comparison.measure.work.before
+    - own_before(comparison.given, name) * comparison.measure.work.after
 }
 
 // The largest growth comes first, and ties go by name. So no function can come twice.
@@ -28,10 +28,10 @@ pub spec fn outranks(comparison: Comparison, first: Str, second: Str) -> Bool {
 }
 
 pub fn rank(comparison: Comparison) -> List<Culprit> {
-  // The culprits are exactly the functions whose own share rose.
-  claim every culprit in result { own_share_rose(comparison, culprit.name) }
+  // The culprits are exactly the functions whose own samples rose, per unit of work.
+  claim every culprit in result { own_samples_rose(comparison, culprit.name) }
   claim every name: Text {
-    if own_share_rose(comparison, name) { result.any(culprit => culprit.name == name) }
+    if own_samples_rose(comparison, name) { result.any(culprit => culprit.name == name) }
   }
 
   claim every culprit in result {
@@ -40,7 +40,8 @@ pub fn rank(comparison: Comparison) -> List<Culprit> {
   }
 
   claim every at in 1..result.size {
-    comparison.totals.growth(result[at - 1].own) >= comparison.totals.growth(result[at].own)
+    comparison.measure.work.growth(result[at - 1].own)
+      >= comparison.measure.work.growth(result[at].own)
   }
 
   // The counts and the order are also those of the profiles as they're given.
@@ -59,7 +60,7 @@ pub fn rank(comparison: Comparison) -> List<Culprit> {
   claim every culprit in result { not never_rose_itself(comparison, culprit.name) } by {
     given.folding_invents_no_rise(comparison, culprit.name)
     if never_rose_itself(comparison, culprit.name) {
-      no_rise_adds_up(comparison.stacks, comparison.totals, culprit.name)
+      no_rise_adds_up(comparison.stacks, comparison.measure.work, culprit.name)
     }
   }
 
@@ -67,7 +68,7 @@ pub fn rank(comparison: Comparison) -> List<Culprit> {
     if result.size > 0 { prove never_rose_itself(comparison, result[0].name) }
   }
 
-  totals = comparison.totals
+  work = comparison.measure.work
   var culprits = List<Culprit>()
   by_name = own_samples(comparison.stacks)
   for name, own in by_name {
@@ -75,29 +76,29 @@ pub fn rank(comparison: Comparison) -> List<Culprit> {
     invariant every culprit in culprits {
       not _rest.has(culprit.name)
         and by_name.get(culprit.name) == culprit.own
-        and totals.growth(culprit.own) > 0
+        and work.growth(culprit.own) > 0
     }
 
     invariant every done, counts in by_name {
-      if not _rest.has(done) and totals.growth(counts) > 0 {
+      if not _rest.has(done) and work.growth(counts) > 0 {
         culprits.any(culprit => culprit.name == done)
       }
     }
 
-    if totals.growth(own) > 0 { culprits.push(Culprit { name, own }) }
+    if work.growth(own) > 0 { culprits.push(Culprit { name, own }) }
   }
 
   prove every name: Text {
-    if own_share_rose(comparison, name) { culprits.any(culprit => culprit.name == name) }
+    if own_samples_rose(comparison, name) { culprits.any(culprit => culprit.name == name) }
   } by {
-    prove by_name.get(name) is some(own) and totals.growth(own) > 0
+    prove by_name.get(name) is some(own) and work.growth(own) > 0
   }
 
   prove culprits.all_distinct(culprit => culprit.name)
-  culprits.sort_by(culprit => (-totals.growth(culprit.own), culprit.name[..]))
+  culprits.sort_by(culprit => (-work.growth(culprit.own), culprit.name[..]))
   prove culprits.all_distinct(culprit => culprit.name)
   prove every culprit in culprits {
-    totals.growth(culprit.own) == own_growth(comparison, culprit.name)
+    work.growth(culprit.own) == own_growth(comparison, culprit.name)
   }
 
   culprits
@@ -128,16 +129,16 @@ fn own_samples(stacks: [Stack]) -> Map<Text, Counts> {
 // which it was the one running has.
 pub proof fn a_caller_is_never_blamed(comparison: Comparison, caller: Text) {
   require every stack in comparison.stacks {
-    stack.frames.last() != caller or not stack.rose(comparison.totals)
+    stack.frames.last() != caller or not stack.rose(comparison.measure.work)
   }
 
   claim every culprit in rank(comparison) { culprit.name != caller }
 
-  no_rise_adds_up(comparison.stacks, comparison.totals, caller)
+  no_rise_adds_up(comparison.stacks, comparison.measure.work, caller)
 }
 
 pub proof fn same_proportions_have_no_culprit(comparison: Comparison) {
-  require every stack in comparison.stacks { comparison.totals.is_steady(stack.counts) }
+  require every stack in comparison.stacks { comparison.measure.work.is_steady(stack.counts) }
 
   claim rank(comparison).size == 0
 
@@ -146,10 +147,10 @@ pub proof fn same_proportions_have_no_culprit(comparison: Comparison) {
   }
 }
 
-pub proof fn no_rise_adds_up(stacks: [Stack], totals: Totals, name: Text) {
-  require every stack in stacks { stack.frames.last() != name or not stack.rose(totals) }
+pub proof fn no_rise_adds_up(stacks: [Stack], work: Work, name: Text) {
+  require every stack in stacks { stack.frames.last() != name or not stack.rose(work) }
 
-  claim not totals.share_rose(own_before(stacks, name), own_after(stacks, name))
+  claim not work.rose(own_before(stacks, name), own_after(stacks, name))
 
-  if stacks.size > 0 { no_rise_adds_up(stacks[..stacks.size - 1], totals, name) }
+  if stacks.size > 0 { no_rise_adds_up(stacks[..stacks.size - 1], work, name) }
 }

@@ -1,7 +1,7 @@
 // SPEC.md's rules speak of the profiles as they're given, where a stack may be on many lines and
 // recursion isn't folded yet. This states their conditions that way, and carries them through
 // folding. Only claims use it.
-import ./counts { Side, Totals }
+import ./counts { Side, Work }
 import ./profiles { Comparison, Stack, after_in, before_in, folding_to, is_sampled }
 import ./recursion { fold_of, passes_through }
 
@@ -9,24 +9,24 @@ spec fn lines_with(lines: [Stack], frames: [Text]) -> List<Stack> {
   lines.filter(line => line.frames == frames)
 }
 
-// The change in these lines' share, in the units of `Totals.growth`.
-spec fn growth_in(lines: [Stack], totals: Totals) -> Int {
-  after_in(lines) * totals.before - before_in(lines) * totals.after
+// The change in these lines' samples, in the units of `Work.growth`.
+spec fn growth_in(lines: [Stack], work: Work) -> Int {
+  after_in(lines) * work.before - before_in(lines) * work.after
 }
 
 // Whether each stack, as it's written, is the same share of both profiles.
 pub spec fn has_same_proportions(comparison: Comparison) -> Bool {
   every line in comparison.given {
-    growth_in(lines_with(comparison.given, line.frames), comparison.totals) == 0
+    growth_in(lines_with(comparison.given, line.frames), comparison.totals.as_work()) == 0
   }
 }
 
-// Whether no stack that ends in function `name`, as it's written, took a larger share. Those in
-// which `name` calls something else may have grown by any amount.
+// Whether no stack that ends in function `name`, as it's written, grew per unit of work. Those
+// in which `name` calls something else may have grown by any amount.
 pub spec fn never_rose_itself(comparison: Comparison, name: Text) -> Bool {
   every line in comparison.given {
     if line.frames.last() == name {
-      growth_in(lines_with(comparison.given, line.frames), comparison.totals) <= 0
+      growth_in(lines_with(comparison.given, line.frames), comparison.measure.work) <= 0
     }
   }
 }
@@ -89,58 +89,58 @@ pub proof fn callers_are_sampled(lines: [Stack], side: Side, chain: [Text], call
 }
 
 pub proof fn folding_invents_no_change(comparison: Comparison) {
-  spec totals = comparison.totals
+  spec work = comparison.measure.work
   claim if has_same_proportions(comparison) {
-    every stack in comparison.stacks { totals.is_steady(stack.counts) }
+    every stack in comparison.stacks { work.is_steady(stack.counts) }
   }
 
   if has_same_proportions(comparison) {
-    prove every stack in comparison.stacks { totals.is_steady(stack.counts) } by {
-      lines_add_up(comparison.given, totals, stack.frames, 1)
-      lines_add_up(comparison.given, totals, stack.frames, -1)
+    prove every stack in comparison.stacks { work.is_steady(stack.counts) } by {
+      lines_add_up(comparison.given, work, stack.frames, 1)
+      lines_add_up(comparison.given, work, stack.frames, -1)
     }
   }
 }
 
 pub proof fn folding_invents_no_rise(comparison: Comparison, name: Text) {
-  spec totals = comparison.totals
+  spec work = comparison.measure.work
   claim if never_rose_itself(comparison, name) {
-    every stack in comparison.stacks { stack.frames.last() != name or not stack.rose(totals) }
+    every stack in comparison.stacks { stack.frames.last() != name or not stack.rose(work) }
   }
 
   if never_rose_itself(comparison, name) {
     prove every stack in comparison.stacks {
-      if stack.frames.last() == name { not stack.rose(totals) }
+      if stack.frames.last() == name { not stack.rose(work) }
     } by {
-      lines_add_up(comparison.given, totals, stack.frames, 1)
+      lines_add_up(comparison.given, work, stack.frames, 1)
     }
   }
 }
 
-spec fn moved(lines: [Stack], totals: Totals, direction: Int) -> Bool {
-  if direction > 0 { growth_in(lines, totals) > 0 } else { growth_in(lines, totals) < 0 }
+spec fn moved(lines: [Stack], work: Work, direction: Int) -> Bool {
+  if direction > 0 { growth_in(lines, work) > 0 } else { growth_in(lines, work) < 0 }
 }
 
 // A folded stack can only move in a direction that one of the stacks that fold to it did.
-proof fn lines_add_up(lines: [Stack], totals: Totals, frames: [Text], direction: Int) {
+proof fn lines_add_up(lines: [Stack], work: Work, frames: [Text], direction: Int) {
   require every line in lines {
-    fold_of(line.frames) != frames or not moved(lines_with(lines, line.frames), totals, direction)
+    fold_of(line.frames) != frames or not moved(lines_with(lines, line.frames), work, direction)
   }
 
   decreases lines.size
-  claim not moved(folding_to(lines, frames), totals, direction)
+  claim not moved(folding_to(lines, frames), work, direction)
 
   if lines.size == 0 { return }
   first = lines[0].frames
   rest = without_stack(lines, first)
   prove every line in rest {
-    fold_of(line.frames) != frames or not moved(lines_with(rest, line.frames), totals, direction)
+    fold_of(line.frames) != frames or not moved(lines_with(rest, line.frames), work, direction)
   } by {
     prove lines.has(line) and line.frames != first
     others_are_kept(lines, first, line.frames)
   }
 
-  lines_add_up(rest, totals, frames, direction)
+  lines_add_up(rest, work, frames, direction)
   one_stack_apart(lines, first, frames)
 }
 

@@ -1,8 +1,9 @@
 // Lays out the boxes, and draws them.
 import markup
 import ./boxes { FlameBox }
-import ./counts { Counts, Totals }
+import ./counts { Counts, Work }
 import ./drawing { fit, margin, pixels }
+import ./measure { Measure }
 import ./shades
 import ./wording
 
@@ -45,10 +46,10 @@ spec fn has_footing(placed: Placed, boxes: [Placed], root: FlameBox) -> Bool {
   placed.is_root(root) or any caller in boxes { placed.rests_on(caller) }
 }
 
-pub type Graph { boxes: List<Placed>, rows: Size, totals: Totals, width: Int }
+pub type Graph { boxes: List<Placed>, rows: Size, measure: Measure, width: Int }
 
 // `width` is in pixels.
-pub fn Graph.new(root: FlameBox, totals: Totals, width: Int) -> Graph {
+pub fn Graph.new(root: FlameBox, measure: Measure, width: Int) -> Graph {
   // Every box of the tree is in its place, and none floats, overhangs or is above the top.
   claim any placed in result.boxes { placed.is_root(root) }
   claim every caller in result.boxes {
@@ -90,7 +91,7 @@ pub fn Graph.new(root: FlameBox, totals: Totals, width: Int) -> Graph {
     boxes.push(placed)
   }
 
-  Graph { boxes, rows, totals, width }
+  Graph { boxes, rows, measure, width }
 }
 
 pub fn Graph.height(self) -> Int { @rows * row_height }
@@ -102,15 +103,15 @@ pub fn Graph.draw(self, top: Int, ranks: Map<Text, Int>) -> List<Html> {
 
 fn Graph.draw_box(self, placed: Placed, top: Int, ranks: Map<Text, Int>) -> Html {
   box = placed.box
-  x = F64(margin) + @totals.width(placed.left) * F64(@width)
+  x = F64(margin) + @measure.totals.width(placed.left) * F64(@width)
   y = top + @height() - (placed.row + 1) * row_height
-  width = @totals.width(box.total) * F64(@width)
-  shade = shades.shade_of(box, @totals)
+  width = @measure.totals.width(box.total) * F64(@width)
+  shade = shades.shade_of(box, @measure.work)
 
   // The style sheet draws a vanished box hatched, in place of its shade.
   class = if box.runs.after { "box" } else { "box vanished" }
 
-  text = label_text(name_of(box), rank_of(box, @totals, ranks), width - label_padding - 1.0)
+  text = label_text(name_of(box), rank_of(box, @measure.work, ranks), width - label_padding - 1.0)
   label: Html = if text.is_empty() {
     ""
   } else {
@@ -118,23 +119,23 @@ fn Graph.draw_box(self, placed: Placed, top: Int, ranks: Map<Text, Int>) -> Html
   }
 
   """
-    <g class="{class}"><title>{tooltip(box, @totals)}</title>
+    <g class="{class}"><title>{tooltip(box, @measure)}</title>
     <rect x="{pixels(x)}" y="{y}" width="{pixels(width)}" height="{row_height}" rx="2" fill="{shade.fill}"/>{label}</g>
 
     """
 }
 
 // A culprit's rank goes only on those of its boxes where it grew.
-fn rank_of(box: FlameBox, totals: Totals, ranks: Map<Text, Int>) -> Int? {
+fn rank_of(box: FlameBox, work: Work, ranks: Map<Text, Int>) -> Int? {
   claim result
-    == if box.label is :function(name) and totals.share_rose(box.own.before, box.own.after) {
+    == if box.label is :function(name) and work.rose(box.own.before, box.own.after) {
       ranks.get(name)
     } else {
       none
     }
 
   :function(name) = box.label else return none
-  if totals.growth(box.own) > 0 { try ranks.get(name) } else { none }
+  if work.growth(box.own) > 0 { try ranks.get(name) } else { none }
 }
 
 // A rank is shown whole or not at all, and a name only if a few of its letters fit.
@@ -153,7 +154,7 @@ fn name_of(box: FlameBox) -> Text {
   }
 }
 
-fn tooltip(box: FlameBox, totals: Totals) -> Text {
+fn tooltip(box: FlameBox, measure: Measure) -> Text {
   remark = if not box.runs.after {
     " (vanished)"
   } else if not box.runs.before {
@@ -162,5 +163,5 @@ fn tooltip(box: FlameBox, totals: Totals) -> Text {
     ""
   }
 
-  "{name_of(box)}{remark}\ntotal: {wording.samples(box.total, totals)}\nown: {wording.samples(box.own, totals)}"
+  "{name_of(box)}{remark}\ntotal: {wording.samples(box.total, measure)}\nown: {wording.samples(box.own, measure)}"
 }

@@ -7,7 +7,7 @@ fn drawn(rows: [(Str, Int, Int)]) -> List<Text> {
   comparison = compare(rows)
   root = boxes.build(comparison, no_merging)
   ranks = Report(comparison, 10).ranks()
-  Graph(root, comparison.totals, 1000).draw(0, ranks).map(box => "{box.text()}")
+  Graph(root, comparison.measure, 1000).draw(0, ranks).map(box => "{box.text()}")
 }
 
 fn box_named(drawn_boxes: [Text], name: Str) -> Text {

@@ -20,7 +20,7 @@ const graph_top = 104
 pub fn draw(comparison: Comparison, report: Report, settings: Settings) -> Text {
   graph_width = settings.width - 2 * margin
   root = boxes.build(comparison, MinWidth { pixels: settings.min_box_width, graph_width })
-  graph = Graph(root, comparison.totals, graph_width)
+  graph = Graph(root, comparison.measure, graph_width)
   lists = tables.draw(report, graph_top + graph.height(), settings.width)
   height = lists.y + margin
 
@@ -38,7 +38,7 @@ fn heading(report: Report, settings: Settings) -> Html {
   title = fit(settings.title, F64(settings.width - 2 * margin) / 1.5)
   """
     <text class="title" x="{margin}" y="34">{title}</text>
-    <text class="note" x="{margin}" y="56">{wording.run_lengths(report.totals)}. A box's width is its average share of the two runs.</text>
+    <text class="note" x="{margin}" y="56">{wording.run_lengths(report.measure.totals)}. A box's width is its average share of the two runs.</text>
 
     """
 }

@@ -1,7 +1,8 @@
 // Merges the two profiles into one list of folded stacks, each with its count in both runs.
 import ./chains { Chains }
-import ./counts { Count, Counts, Side, Totals }
+import ./counts { Count, Counts, Side, Totals, Work }
 import ./folded { Frames }
+import ./measure { Measure }
 import ./recursion { fold, fold_of, passes_through }
 
 pub data Stack { frames: Frames, counts: Counts }
@@ -9,9 +10,7 @@ pub data Stack { frames: Frames, counts: Counts }
 // The function that was running, to which these samples belong.
 pub fn Stack.running(self) -> Str { @frames[@frames.size - 1] }
 
-pub spec fn Stack.rose(self, totals: Totals) -> Bool {
-  totals.share_rose(@counts.before, @counts.after)
-}
+pub spec fn Stack.rose(self, work: Work) -> Bool { work.rose(@counts.before, @counts.after) }
 
 pub spec fn before_in(stacks: [Stack]) -> Int { stacks.sum(stack => stack.counts.before) }
 pub spec fn after_in(stacks: [Stack]) -> Int { stacks.sum(stack => stack.counts.after) }
@@ -75,6 +74,7 @@ pub spec fn are_in_order(stacks: [Stack]) -> Bool {
 pub type Comparison {
   pub readonly stacks: List<Stack>,
   pub readonly totals: Totals,
+  pub readonly measure: Measure,
   pub readonly dropped: Chains,
   pub readonly given: ProofOnly<List<Stack>>,
 }
@@ -97,6 +97,7 @@ pub type Comparison {
     line.counts == Counts {} or any stack in @stacks { stack.frames == fold_of(line.frames) }
   }
   claim were_dropped(@dropped, @given)
+  claim @measure == Measure.by_share(@totals)
 
 pub data TooManySamples {}
 pub data NoSamples { side: Side }
@@ -219,9 +220,11 @@ pub fn Tally.finish(take self) -> Comparison {
   // They were a Map's keys, which is why none comes twice.
   prove stacks.all_distinct(stack => stack.frames)
   sort_stacks(edit stacks)
+  totals = Totals { before: @total.before, after: @total.after }
   Comparison {
     stacks,
-    totals: Totals { before: @total.before, after: @total.after },
+    totals,
+    measure: Measure.by_share(totals),
     dropped: take @dropped,
     given: @given,
   }

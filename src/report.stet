@@ -1,7 +1,8 @@
 // What a comparison found, as it's told to the user.
 import unicode
-import ./counts { Totals }
-import ./culprits { Culprit, outranks, own_share_rose }
+import ./counts { Counts, Work }
+import ./culprits { Culprit, outranks, own_samples_rose }
+import ./measure { Measure }
 import ./profiles { Comparison, Stack }
 import ./vanished { VanishedCall, vanished_calls }
 import ./wording
@@ -16,7 +17,7 @@ pub fn Finding.remark(self) -> Str {
 
 // The counts include those that were left off the lists.
 pub type Report {
-  pub readonly totals: Totals,
+  pub readonly measure: Measure,
   pub readonly findings: List<Finding>,
   pub readonly culprit_count: Size,
   pub readonly vanished: List<VanishedCall>,
@@ -25,22 +26,22 @@ pub type Report {
   claim @findings.all_distinct(finding => finding.culprit.name)
 
 // Whether function `name` is running in `stack`, and grew no more in any other.
-spec fn grew_most_in(stack: Stack, name: Text, stacks: [Stack], totals: Totals) -> Bool {
+spec fn grew_most_in(stack: Stack, name: Text, stacks: [Stack], work: Work) -> Bool {
   stack.frames.last() == name and every other in stacks {
-    if other.frames.last() == name { totals.growth(other.counts) <= totals.growth(stack.counts) }
+    if other.frames.last() == name { work.growth(other.counts) <= work.growth(stack.counts) }
   }
 }
 
 // Keeps the first `top` culprits, and as many vanished calls.
 pub fn Report.new(comparison: Comparison, top: Size) -> Report {
   spec ranking = culprits.rank(comparison)
-  claim result.totals == comparison.totals
+  claim result.measure == comparison.measure
   claim result.culprit_count == ranking.size and result.findings.size == min(top, ranking.size)
   claim every at, finding in result.findings { finding.culprit == ranking[at] }
 
   // A function that grew is only left off a list that's full of those which outrank it.
   claim every name: Text {
-    if own_share_rose(comparison, name)
+    if own_samples_rose(comparison, name)
         and not result.findings.any(finding => finding.culprit.name == name) {
       result.findings.size == top
         and every finding in result.findings { outranks(comparison, finding.culprit.name, name) }
@@ -51,15 +52,15 @@ pub fn Report.new(comparison: Comparison, top: Size) -> Report {
   claim every finding in result.findings {
     any stack in comparison.stacks {
       stack.frames == finding.callers + [finding.culprit.name]
-        and stack.rose(comparison.totals)
-        and grew_most_in(stack, finding.culprit.name, comparison.stacks, comparison.totals)
+        and stack.rose(comparison.measure.work)
+        and grew_most_in(stack, finding.culprit.name, comparison.stacks, comparison.measure.work)
     }
   }
 
   claim result.vanished == vanished_calls(comparison).first_items(top)
   claim result.vanished_count == vanished_calls(comparison).size
 
-  totals = comparison.totals
+  measure = comparison.measure
   ranked = culprits.rank(comparison)
   worst = worst_stacks(comparison)
   findings = ranked.first_items(top).map(culprit => {
@@ -67,7 +68,7 @@ pub fn Report.new(comparison: Comparison, top: Size) -> Report {
     Finding {
       culprit,
       callers: frames[..frames.size - 1],
-      may_be_noise: totals.may_be_noise(culprit.own),
+      may_be_noise: measure.may_be_noise(culprit.own),
     }
   })
 
@@ -77,9 +78,9 @@ pub fn Report.new(comparison: Comparison, top: Size) -> Report {
   }
 
   prove every finding in findings {
-    comparison.stacks[worst[finding.culprit.name]].rose(totals)
+    comparison.stacks[worst[finding.culprit.name]].rose(measure.work)
   } by {
-    prove own_share_rose(comparison, finding.culprit.name)
+    prove own_samples_rose(comparison, finding.culprit.name)
     a_culprit_rose_where_it_grew_most(
       comparison,
       finding.culprit.name,
@@ -89,7 +90,7 @@ pub fn Report.new(comparison: Comparison, top: Size) -> Report {
 
   gone = vanished_calls(comparison)
   Report {
-    totals,
+    measure,
     findings,
     culprit_count: ranked.size,
     vanished: gone.first_items(top),
@@ -101,32 +102,33 @@ pub fn Report.new(comparison: Comparison, top: Size) -> Report {
 fn worst_stacks(comparison: Comparison) -> Map<Text, Int> {
   claim every name, at in result {
     0 <= at < comparison.stacks.size
-      and grew_most_in(comparison.stacks[at], name, comparison.stacks, comparison.totals)
+      and grew_most_in(comparison.stacks[at], name, comparison.stacks, comparison.measure.work)
   }
 
-  Comparison { stacks, totals, .. } = comparison
+  stacks = comparison.stacks
+  work = comparison.measure.work
   var worst = Map<Text, Int>()
   for at, stack in stacks {
     invariant every name, found in worst {
-      0 <= found < at and grew_most_in(stacks[found], name, stacks[..at], totals)
+      0 <= found < at and grew_most_in(stacks[found], name, stacks[..at], work)
     }
 
     invariant every done in stacks[..at] { worst.has(done.running()) }
 
     edit worst_at = worst.get_or_insert(stack.running(), at)
-    if totals.growth(stack.counts) > totals.growth(stacks[worst_at].counts) { worst_at = at }
+    if work.growth(stack.counts) > work.growth(stacks[worst_at].counts) { worst_at = at }
   }
 
   worst
 }
 
 proof fn a_culprit_rose_where_it_grew_most(comparison: Comparison, name: Text, worst: Stack) {
-  require own_share_rose(comparison, name)
-  require grew_most_in(worst, name, comparison.stacks, comparison.totals)
-  claim worst.rose(comparison.totals)
+  require own_samples_rose(comparison, name)
+  require grew_most_in(worst, name, comparison.stacks, comparison.measure.work)
+  claim worst.rose(comparison.measure.work)
 
-  if not worst.rose(comparison.totals) {
-    culprits.no_rise_adds_up(comparison.stacks, comparison.totals, name)
+  if not worst.rose(comparison.measure.work) {
+    culprits.no_rise_adds_up(comparison.stacks, comparison.measure.work, name)
   }
 }
 
@@ -154,7 +156,7 @@ fn portion(shown: Size, all: Size) -> Text {
 }
 
 pub fn Report.text(self) -> Text {
-  var text = "{wording.run_lengths(@totals)}\n\n{@culprits_heading()}\n"
+  var text = "{wording.run_lengths(@measure.totals)}\n\n{@culprits_heading()}\n"
   if @findings.size > 0 { text.add(@culprits_table()) }
   if @vanished_count > 0 { text.add("\n{@vanished_heading()}\n") }
   if @vanished.size > 0 { text.add(@vanished_table()) }
@@ -167,9 +169,9 @@ fn Report.culprits_table(self) -> Text {
     culprit = finding.culprit
     rows.push([
       "{at + 1}",
-      wording.change(culprit.own, @totals),
-      wording.percent(culprit.own.before, @totals.before),
-      wording.percent(culprit.own.after, @totals.after),
+      wording.change(@measure.change_in(culprit.own)),
+      wording.percent(@measure.part(culprit.own, :before)),
+      wording.percent(@measure.part(culprit.own, :after)),
       "{culprit.name}{finding.remark()}",
       wording.callers(finding.callers),
     ])
@@ -182,7 +184,7 @@ fn Report.vanished_table(self) -> Text {
   var rows: List<List<Text>> = [["before", "function", "was under"]]
   for call in @vanished {
     rows.push([
-      wording.percent(call.samples, @totals.before),
+      wording.percent(@measure.part(Counts { before: call.samples }, :before)),
       call.name,
       wording.callers(call.callers),
     ])

@@ -1,6 +1,6 @@
 // Colors a box by the change in its own samples, so that a caller isn't red for what it calls.
 import ./boxes { FlameBox }
-import ./counts { Totals }
+import ./counts { Work }
 
 // In the order of the legend. `direction` is the sign of the change that the shade shows, and
 // `strength` is how many steps it is from gray.
@@ -16,32 +16,32 @@ pub table Shade | direction: Int | strength: Int | fill: Str | ink: Str {
   grew_most     | 1              | 4             | "#c92f24" | "#ffffff"
 }
 
-// Whether the box's own share changed by at least `percent` of the whole box, in both runs.
-spec fn changed_by(box: FlameBox, totals: Totals, percent: Int) -> Bool {
-  growth = box.own.after * totals.before - box.own.before * totals.after
+// Whether the box's own samples changed by at least `percent` of the whole box, in both runs.
+spec fn changed_by(box: FlameBox, work: Work, percent: Int) -> Bool {
+  growth = box.own.after * work.before - box.own.before * work.after
   change = max(growth, -growth)
-  100 * change >= percent * (box.total.before * totals.after)
-    and 100 * change >= percent * (box.total.after * totals.before)
+  100 * change >= percent * (box.total.before * work.after)
+    and 100 * change >= percent * (box.total.after * work.before)
 }
 
-pub fn shade_of(box: FlameBox, totals: Totals) -> Shade {
-  claim (result.direction > 0) == totals.share_rose(box.own.before, box.own.after)
-  claim (result == :same) == totals.is_steady(box.own)
+pub fn shade_of(box: FlameBox, work: Work) -> Shade {
+  claim (result.direction > 0) == work.rose(box.own.before, box.own.after)
+  claim (result == :same) == work.is_steady(box.own)
 
   // The color steps up at exactly 10%, 30% and 55%.
   claim if result != :same {
-    (result.strength >= 2) == changed_by(box, totals, 10)
-      and (result.strength >= 3) == changed_by(box, totals, 30)
-      and (result.strength >= 4) == changed_by(box, totals, 55)
+    (result.strength >= 2) == changed_by(box, work, 10)
+      and (result.strength >= 3) == changed_by(box, work, 30)
+      and (result.strength >= 4) == changed_by(box, work, 55)
   }
 
-  growth = totals.growth(box.own)
+  growth = work.growth(box.own)
   if growth == 0 { return :same }
 
   // The change is measured against the whole box, in the run where that's larger. So a wide box
   // isn't bright for a small change, and the amount of color follows the amount of time. The size
   // is in the same whole units as the growth, since a float can fall just short of a step.
-  size = max(i128(box.total.before) * totals.after, i128(box.total.after) * totals.before)
+  size = max(i128(box.total.before) * work.after, i128(box.total.after) * work.before)
   percent = growth.abs().mul_div(100, size, :floor) else panic("a box holds its own samples")
   prove (percent >= 10) == (100 * growth.abs() >= 10 * size)
   prove (percent >= 30) == (100 * growth.abs() >= 30 * size)

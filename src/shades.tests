@@ -8,7 +8,7 @@ fn shade_of_caller(own: (Int, Int), callee: (Int, Int)) -> Shade {
     ("f;g", callee.0, callee.1),
     ("rest", 1000 - own.0 - callee.0, 1000 - own.1 - callee.1),
   ])
-  shade_of(boxes.build(comparison, no_merging).children[0], comparison.totals)
+  shade_of(boxes.build(comparison, no_merging).children[0], comparison.measure.work)
 }
 
 test "a caller stays gray while its callee grows" {
@@ -25,7 +25,8 @@ test "the larger a part of the box has changed, the stronger its color" {
 
 test "a change of exactly 55% has the strongest color" {
   comparison = compare([("a", 1, 47), ("a;b", 10, 3), ("c", 64, 450)])
-  expect shade_of(boxes.build(comparison, no_merging).children[0], comparison.totals) == :grew_most
+  expect shade_of(boxes.build(comparison, no_merging).children[0], comparison.measure.work)
+    == :grew_most
 }
 
 test "one sample in the longest run decides a step" {
@@ -39,6 +40,7 @@ test "one sample in the longest run decides a step" {
   for (extra, expected) in [(0, reached), (1, below)] {
     left = (100 - percent) * unit + extra
     comparison = compare([("f", 100 * unit, left), ("rest", 900 * unit, 1000 * unit - left)])
-    expect shade_of(boxes.build(comparison, no_merging).children[0], comparison.totals) == expected
+    expect shade_of(boxes.build(comparison, no_merging).children[0], comparison.measure.work)
+      == expected
   }
 }

@@ -1,7 +1,8 @@
 // The lists of culprits and vanished calls, which go below the graph.
 import markup
-import ./counts { Counts, Totals }
+import ./counts { Counts }
 import ./drawing { fit, fit_end, margin, pixels }
+import ./measure { Measure }
 import ./report { Finding, Report }
 import ./shades { Shade }
 import ./vanished { VanishedCall }
@@ -19,11 +20,16 @@ const after_end = 372
 const name_start = 392
 
 // Collects markup from the top down. `y` is the baseline of the last line.
-pub type Tables { pub readonly lines: List<Html>, pub readonly y: Int, totals: Totals, width: Int }
+pub type Tables {
+  pub readonly lines: List<Html>,
+  pub readonly y: Int,
+  measure: Measure,
+  width: Int,
+}
 
 // `width` is the whole picture's.
 pub fn draw(report: Report, top: Int, width: Int) -> Tables {
-  var tables = Tables { lines: [], y: top, totals: report.totals, width }
+  var tables = Tables { lines: [], y: top, measure: report.measure, width }
   tables.add_heading(report.culprits_heading())
   if report.findings.first() is some(first) {
     tables.add_column_names("grew most under")
@@ -61,12 +67,12 @@ fn Tables.add_column_names(edit self, last: Str) {
 fn Tables.add_finding(edit self, rank: Int, finding: Finding, first: Finding) {
   @y += line_height
   culprit = finding.culprit
-  length = bar_length * @totals.share_change(culprit.own) / @totals.share_change(first.culprit.own)
+  length = bar_length * @measure.change_in(culprit.own) / @measure.change_in(first.culprit.own)
   shade = if finding.may_be_noise { Shade.grew } else { Shade.grew_most }
   cells = @cells(Row {
-    change: wording.change(culprit.own, @totals),
-    before: wording.percent(culprit.own.before, @totals.before),
-    after: wording.percent(culprit.own.after, @totals.after),
+    change: wording.change(@measure.change_in(culprit.own)),
+    before: wording.percent(@measure.part(culprit.own, :before)),
+    after: wording.percent(@measure.part(culprit.own, :after)),
     name: culprit.name,
     remark: finding.remark(),
     callers: wording.callers(finding.callers),
@@ -74,7 +80,7 @@ fn Tables.add_finding(edit self, rank: Int, finding: Finding, first: Finding) {
 
   @lines.push("""
     <g class="culprit"><title>{culprit.name}
-    own: {wording.samples(culprit.own, @totals)}</title>
+    own: {wording.samples(culprit.own, @measure)}</title>
     <text class="number" x="{rank_end}" y="{@y}">#{rank}</text>
     <rect x="{bar_start}" y="{@y - 10}" width="{pixels(length)}" height="12" fill="{shade.fill}"/>
     {cells}</g>
@@ -86,16 +92,16 @@ fn Tables.add_vanished(edit self, call: VanishedCall) {
   @y += line_height
   total = Counts { before: call.samples }
   cells = @cells(Row {
-    change: wording.change(total, @totals),
-    before: wording.percent(total.before, @totals.before),
-    after: wording.percent(total.after, @totals.after),
+    change: wording.change(@measure.change_in(total)),
+    before: wording.percent(@measure.part(total, :before)),
+    after: wording.percent(@measure.part(total, :after)),
     name: call.name,
     callers: wording.callers(call.callers),
   })
 
   @lines.push("""
     <g class="lost"><title>{call.name}
-    total: {wording.samples(total, @totals)}</title>
+    total: {wording.samples(total, @measure)}</title>
     {cells}</g>
 
     """)
