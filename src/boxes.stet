@@ -4,7 +4,7 @@ import ./chains { Trail }
 import ./counts { Counts, Runs, Totals, Work }
 import ./given { has_same_proportions, never_rose_itself }
 import ./measure { Measure }
-import ./profiles { Comparison, Stack, after_in, are_in_order, before_in, total_of }
+import ./profiles { Comparison, Stack, after_in, are_in_order, are_steady, before_in, total_of }
 
 // `merged` stands for that many tiny children of one caller, and all that they call.
 pub type Label = all | function(Text) | merged(Size)
@@ -55,10 +55,6 @@ spec fn FlameBox.blames(self, name: Text, work: Work) -> Bool {
 
 spec fn never_rose_in(stacks: [Stack], name: Text, work: Work) -> Bool {
   every stack in stacks { stack.frames.last() != name or not stack.rose(work) }
-}
-
-spec fn are_steady(stacks: [Stack], work: Work) -> Bool {
-  every stack in stacks { work.is_steady(stack.counts) }
 }
 
 // A stack's samples are a box's own only if the stack ends there.

@@ -1,6 +1,9 @@
-import ./helpers { compare }
+import ./helpers { compare, given_work }
+import ./measure { Basis }
 
-fn names(rows: [(Str, Int, Int)]) -> List<Text> { rank(compare(rows)).map(culprit => culprit.name) }
+fn names(rows: [(Str, Int, Int)], basis: Basis = :shares) -> List<Text> {
+  rank(compare(rows, basis)).map(culprit => culprit.name)
+}
 
 test "the callee is blamed, and not its callers" {
   expect names([("main", 10, 10), ("main;parse", 10, 10), ("main;parse;lex", 10, 90)]) == ["lex"]
@@ -27,4 +30,26 @@ test "ties go by name" {
 test "one sample in the longest run is still a change" {
   half = Int.max_value() / 2
   expect names([("a", half + 1, half), ("b", half, half + 1)]) == ["b"]
+}
+
+test "given the work, a caller isn't ranked because its callee got faster" {
+  rows = [("a", 10, 10), ("a;b", 90, 10)]
+  expect names(rows) == ["a"] and names(rows, given_work(1, 1)) == []
+}
+
+test "given the work, a larger regression doesn't hide a smaller one" {
+  rows = [("large", 100, 2000), ("small", 100, 260), ("same", 100, 200)]
+  expect names(rows) == ["large"] and names(rows, given_work(1, 2)) == ["large", "small"]
+}
+
+test "identical proportions have no culprit, whatever the work" {
+  most = Int.max_value()
+  expect names([("a", 3, 6), ("b", 1, 2)], given_work(each(1, 2, most), each(1, 4, most))) == []
+}
+
+test "one unit of the most work is still a change" {
+  most = Int.max_value()
+  rows = [("a", most - 1, most - 1), ("b", 1, 0)]
+  expect names(rows, given_work(most, most - 1)) == ["a"]
+  expect names(rows, given_work(most, most)) == []
 }

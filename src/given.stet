@@ -26,7 +26,7 @@ pub spec fn has_same_proportions(comparison: Comparison) -> Bool {
 pub spec fn never_rose_itself(comparison: Comparison, name: Text) -> Bool {
   every line in comparison.given {
     if line.frames.last() == name {
-      growth_in(lines_with(comparison.given, line.frames), comparison.measure.work) <= 0
+      growth_in(lines_with(comparison.given, line.frames), comparison.requested.work) <= 0
     }
   }
 }

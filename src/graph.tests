@@ -1,10 +1,11 @@
 import ./boxes
-import ./helpers { compare, no_merging }
+import ./helpers { compare, given_work, no_merging }
+import ./measure { Basis }
 import ./report { Report }
 
 // Draws a graph that's 1,000 pixels wide, and returns the markup of each box.
-fn drawn(rows: [(Str, Int, Int)]) -> List<Text> {
-  comparison = compare(rows)
+fn drawn(rows: [(Str, Int, Int)], basis: Basis = :shares) -> List<Text> {
+  comparison = compare(rows, basis)
   root = boxes.build(comparison, no_merging)
   ranks = Report(comparison, 10).ranks()
   Graph(root, comparison.measure, 1000).draw(0, ranks).map(box => "{box.text()}")
@@ -53,6 +54,22 @@ test "a culprit's rank is on the boxes where it grew" {
   expect all.count(box => box.contains(">#1 alloc</text>")) == 1
   expect all.count(box => box.contains(">alloc</text>")) == 1
   expect box_named(all, "tiny").contains(">#2</text>")
+}
+
+test "the work sets a box's color, rank and percentages, but not its width" {
+  all = drawn([("a", 10, 20), ("b", 10, 30), ("c", 80, 950)], given_work(1, 2))
+  a = box_named(all, "a")
+  expect a.contains("own: 10 (10.00%) → 20 (10.00%), no change")
+  expect a.contains(`width="60.00"`) and a.contains(shades.Shade.same.fill)
+
+  b = box_named(all, "b")
+  expect b.contains(">#2 b<") and b.contains(shades.Shade.grew_much.fill)
+  expect box_named(all, "all").contains("total: 100 (100.00%) → 1,000 (500.00%), +400.00 pts")
+}
+
+test "if everything changed alike, the boxes are as they are without the work" {
+  rows = [("a", 3, 2), ("a;a", 0, 4), ("b", 1, 2)]
+  expect drawn(rows, given_work(1, each(1, 5))) == drawn(rows)
 }
 
 expect label_text("sort", 12, 20.0) == ""

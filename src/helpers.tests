@@ -1,11 +1,15 @@
 // Builds comparisons for the other modules' tests.
 import ./boxes { MinWidth }
+import ./counts { Work }
+import ./measure { Basis }
 import ./profiles { Comparison, Tally }
 
 pub const no_merging = MinWidth { pixels: 0, graph_width: 1000 }
 
+pub fn given_work(before: Int, after: Int) -> Basis { :work(Work { before, after }) }
+
 // Each row is a stack such as "main;parse", with its count before and after.
-pub fn compare(rows: [(Str, Int, Int)]) -> Comparison {
+pub fn compare(rows: [(Str, Int, Int)], basis: Basis = :shares) -> Comparison {
   var tally = Tally()
   for (stack, before, after) in rows {
     frames: List<Text> = stack.split(';').map(name => "{name}")
@@ -13,5 +17,5 @@ pub fn compare(rows: [(Str, Int, Int)]) -> Comparison {
     tally.add(:after, frames, after)
   }
 
-  tally.finish()
+  tally.finish(basis)
 }

@@ -16,3 +16,23 @@ test "a few samples may be noise, however long the runs are" {
   expect measure.may_be_noise(Counts { before: most - 8, after: most })
   expect not measure.may_be_noise(Counts { before: most - 9, after: most })
 }
+
+fn by_work(before: Int, after: Int) -> Measure {
+  work = Work { before, after }
+  Measure { totals: Totals { before: 1000, after: 3000 }, work, basis: :work(work) }
+}
+
+test "given the work, the whole is the time that a unit of it took before" {
+  measure = by_work(2, 3)
+  counts = Counts { before: 250, after: 2250 }
+  expect measure.part(counts, :before) == 0.25 and measure.part(counts, :after) == 1.5
+  expect measure.change_in(counts) == 1.25 and measure.change(measure.overall_growth()) == 1.0
+}
+
+test "given the work, a change of exactly three standard errors may be noise" {
+  same = each(1, 7, Int.max_value())
+  expect by_work(same, same).may_be_noise(Counts { after: 9 })
+  expect not by_work(same, same).may_be_noise(Counts { after: 10 })
+  expect by_work(1, 2).may_be_noise(Counts { before: 12, after: 60 })
+  expect not by_work(1, 2).may_be_noise(Counts { before: 12, after: 61 })
+}

@@ -2,7 +2,7 @@
 import ./chains { Chains }
 import ./counts { Count, Counts, Side, Totals, Work }
 import ./folded { Frames }
-import ./measure { Measure }
+import ./measure { Basis, Measure }
 import ./recursion { fold, fold_of, passes_through }
 
 pub data Stack { frames: Frames, counts: Counts }
@@ -68,12 +68,25 @@ pub spec fn are_in_order(stacks: [Stack]) -> Bool {
   }
 }
 
+pub spec fn are_steady(stacks: [Stack], work: Work) -> Bool {
+  every stack in stacks { work.is_steady(stack.counts) }
+}
+
+// Whether every folded stack is the same share of both runs, yet the same work takes another time.
+pub spec fn all_changed_alike(stacks: [Stack], totals: Totals, work: Work) -> Bool {
+  are_steady(stacks, totals.as_work()) and totals.after * work.before != totals.before * work.after
+}
+
 // `given` has the lines of both profiles as they were read, unfolded and unmerged, so that claims
 // can start from those. It isn't kept at run time. `dropped` has the chains of calls that folding
 // took out of them.
+//
+// The boxes and the lists go by `measure`. That's the `requested` one, unless everything changed
+// alike, which points at the machine and not at a function. Then they go by shares.
 pub type Comparison {
   pub readonly stacks: List<Stack>,
   pub readonly totals: Totals,
+  pub readonly requested: Measure,
   pub readonly measure: Measure,
   pub readonly dropped: Chains,
   pub readonly given: ProofOnly<List<Stack>>,
@@ -97,7 +110,17 @@ pub type Comparison {
     line.counts == Counts {} or any stack in @stacks { stack.frames == fold_of(line.frames) }
   }
   claim were_dropped(@dropped, @given)
-  claim @measure == Measure.by_share(@totals)
+  claim @requested.totals == @totals
+  claim match @requested.basis {
+    :shares => @requested.work == @totals.as_work()
+    :work(work) => @requested.work == work
+  }
+  claim @measure
+    == if all_changed_alike(@stacks, @totals, @requested.work) {
+      Measure.by_share(@totals)
+    } else {
+      @requested
+    }
 
 pub data TooManySamples {}
 pub data NoSamples { side: Side }
@@ -190,7 +213,7 @@ pub fn Tally.add(edit self, side: Side, frames: Frames, count: Count) {
 }
 
 // A run with no samples has no proportions, so there's nothing to compare it by.
-pub fn Tally.finish(take self) -> Comparison {
+pub fn Tally.finish(take self, basis: Basis = :shares) -> Comparison {
   claim fails == (old @total.before == 0 or old @total.after == 0)
   claim if succeeds {
     result.totals.before == old @total.before and result.totals.after == old @total.after
@@ -200,7 +223,9 @@ pub fn Tally.finish(take self) -> Comparison {
     every stack in result.stacks { (old @by_stack).get(stack.frames) == stack.counts }
   }
 
-  claim if succeeds { result.given == old @given }
+  claim if succeeds {
+    result.given == old @given and result.requested.basis == basis
+  }
 
   if @total.before == 0 { fail NoSamples { side: :before } }
   if @total.after == 0 { fail NoSamples { side: :after } }
@@ -221,13 +246,23 @@ pub fn Tally.finish(take self) -> Comparison {
   prove stacks.all_distinct(stack => stack.frames)
   sort_stacks(edit stacks)
   totals = Totals { before: @total.before, after: @total.after }
-  Comparison {
-    stacks,
-    totals,
-    measure: Measure.by_share(totals),
-    dropped: take @dropped,
-    given: @given,
+  requested = Measure { totals, work: work_done(totals, basis), basis }
+  measure = if changed_alike(stacks, requested) { Measure.by_share(totals) } else { requested }
+  Comparison { stacks, totals, requested, measure, dropped: take @dropped, given: @given }
+}
+
+fn work_done(totals: Totals, basis: Basis) -> Work {
+  match basis {
+    :shares => totals.as_work()
+    :work(work) => work
   }
+}
+
+fn changed_alike(stacks: [Stack], measure: Measure) -> Bool {
+  claim result == all_changed_alike(stacks, measure.totals, measure.work)
+
+  lengths = measure.totals.as_work()
+  measure.overall_growth() != 0 and stacks.all(stack => lengths.growth(stack.counts) == 0)
 }
 
 fn sort_stacks(edit stacks: [Stack]) {
