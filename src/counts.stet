@@ -49,6 +49,14 @@ pub fn Totals.width(self, counts: Counts) -> F64 {
 // How much work each run did, in any unit. Growth is always in samples per unit of work.
 pub data Work { before: Int, after: Int } where before > 0 and after > 0
 
+// Reads text such as "1000:1200".
+pub fn Work.parse(text: Str) -> Work? {
+  (first, second) = text.cut(':')
+  before = try first.parse_digits(10)
+  after = try (try second).parse_digits(10)
+  if before > 0 and after > 0 { Work { before, after } } else { none }
+}
+
 // If a run's work is just its length, samples per unit of work are a share of the run.
 pub fn Totals.as_work(self) -> Work { Work { before: @before, after: @after } }
 
@@ -67,3 +75,5 @@ pub fn Work.growth(self, counts: Counts) -> i128 {
 
   i128(counts.after) * @before - i128(counts.before) * @after
 }
+
+expect Work.parse("1:9223372036854775807") == Work { before: 1, after: Int.max_value() }

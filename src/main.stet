@@ -2,8 +2,9 @@
 import cli
 import io
 import system
-import ./counts { Side }
+import ./counts { Side, Work }
 import ./folded
+import ./measure { Basis }
 import ./picture
 import ./profiles { Comparison, Tally }
 import ./report { Report }
@@ -14,6 +15,7 @@ data Options {
   before: cli.FileOrDash,  // the profile from before the slowdown, or - for standard input
   after: cli.FileOrDash,  // the profile from after it, or - for standard input
   out: cli.File?,  // save the SVG here, and print the ranking in its place
+  work: Text?,  // compare time per unit of work, given the work done before and after
   top: Size = 10,  // how many culprits and vanished calls to list
   title: Text = "Before and after",  // the picture's heading
   width: picture.Width = 1200,  // the picture's width
@@ -24,6 +26,7 @@ Options is cli.Cli {
   before as "BEFORE",
   after as "AFTER",
   out as "-o --out FILE",
+  work as "--work B:A",
   top as "-n --top N",
   width as "--width PIXELS",
   min_width as "--min-width PIXELS"
@@ -37,6 +40,13 @@ fn Options.input(self, side: Side) -> read cli.FileOrDash {
     :before => @before
     :after => @after
   }
+}
+
+fn Options.basis(self) -> Basis {
+  text = @work else return :shares
+  work = Work.parse(text)
+    else fail Failure.cannot_start("--work has to be B:A, two whole numbers from 1 to 2^63 - 1")
+  :work(work)
 }
 
 fn read_profile(edit tally: Tally, side: Side, input: cli.FileOrDash) {
@@ -62,9 +72,10 @@ fn read_profiles(options: Options) -> Comparison {
     fail Failure.cannot_start("only one profile can come from standard input")
   }
 
+  basis = options.basis()
   var tally = Tally()
   for side in Side.all { read_profile(edit tally, side, options.input(side)) }
-  tally.finish() catch e {
+  tally.finish(basis) catch e {
     fail Failure.bad_profile("{options.input(e.side).text()}: the profile has no samples")
   }
 }

@@ -115,3 +115,51 @@ test "a damaged profile is drawn or refused, and never crashes" (position: u16, 
     }
   })
 }
+
+// Checks what's printed for these two profiles, and that a picture is saved.
+fn expect_summary(first: Str, second: Str, options: Str, summary: Str) {
+  write_file("before", first)
+  write_file("after", second)
+  expect run_command("before after {options} -o graph.svg") == CommandResult { stdout: summary }
+  expect read_file("graph.svg") is some(svg) and svg.ends_with("</svg>\n")
+}
+
+test "an even slowdown is reported, but no function is ranked" with scenarios {
+  with_tool(
+    () => expect_summary(
+      "main;a 300\nmain;b 100\n",
+      "main;a;a 200\nmain;a 400\nmain;b 200\n",
+      "--work 4:5",
+      """
+        400 samples before, 800 after
+        Work: 4 before, 5 after. The same work takes 60.00% more time.
+
+        Everything changed alike, so no function is ranked
+
+        """,
+    )
+  )
+}
+
+test "a malformed --work is refused, and nothing is saved" with scenarios {
+  work = each(
+    "0:5",
+    "5:0",
+    "5",
+    "5:",
+    ":5",
+    "1:2:3",
+    "-1:5",
+    "+1:5",
+    "1.5:2",
+    "1,000:2",
+    "",
+    "a:b",
+    "1:9223372036854775808",
+  )
+  with_tool(() => {
+    expect run_command("before after --work={work} -o graph.svg")
+      == refusal(2, "--work has to be B:A, two whole numbers from 1 to 2^63 - 1")
+    expect read_file("graph.svg") is none
+  })
+}

@@ -15,8 +15,9 @@ pub fn Finding.remark(self) -> Str {
   if @may_be_noise { " (may be noise)" } else { "" }
 }
 
-// The counts include those that were left off the lists.
+// The counts include those that were left off the lists. The measures are the Comparison's.
 pub type Report {
+  pub readonly requested: Measure,
   pub readonly measure: Measure,
   pub readonly findings: List<Finding>,
   pub readonly culprit_count: Size,
@@ -35,7 +36,7 @@ spec fn grew_most_in(stack: Stack, name: Text, stacks: [Stack], work: Work) -> B
 // Keeps the first `top` culprits, and as many vanished calls.
 pub fn Report.new(comparison: Comparison, top: Size) -> Report {
   spec ranking = culprits.rank(comparison)
-  claim result.measure == comparison.measure
+  claim result.requested == comparison.requested and result.measure == comparison.measure
   claim result.culprit_count == ranking.size and result.findings.size == min(top, ranking.size)
   claim every at, finding in result.findings { finding.culprit == ranking[at] }
 
@@ -90,6 +91,7 @@ pub fn Report.new(comparison: Comparison, top: Size) -> Report {
 
   gone = vanished_calls(comparison)
   Report {
+    requested: comparison.requested,
     measure,
     findings,
     culprit_count: ranked.size,
@@ -142,9 +144,13 @@ pub fn Report.ranks(self) -> Map<Text, Int> {
   ranks
 }
 
+pub fn Report.changed_alike(self) -> Bool { @measure != @requested }
+
 pub fn Report.culprits_heading(self) -> Text {
-  if @culprit_count == 0 { return "No function's own share grew" }
-  "Likely culprits, by growth in their own share{portion(@findings.size, @culprit_count)}"
+  if @changed_alike() { return "Everything changed alike, so no function is ranked" }
+  quantity = wording.quantity(@measure)
+  if @culprit_count == 0 { return "No function's own {quantity} grew" }
+  "Likely culprits, by growth in their own {quantity}{portion(@findings.size, @culprit_count)}"
 }
 
 pub fn Report.vanished_heading(self) -> Text {
@@ -156,7 +162,12 @@ fn portion(shown: Size, all: Size) -> Text {
 }
 
 pub fn Report.text(self) -> Text {
-  var text = "{wording.run_lengths(@measure.totals)}\n\n{@culprits_heading()}\n"
+  var text = "{wording.run_lengths(@measure.totals)}\n"
+  if @requested.basis is not :shares {
+    text.add("{wording.work_done(@requested)} {wording.overall_change(@requested)}\n")
+  }
+
+  text.add("\n{@culprits_heading()}\n")
   if @findings.size > 0 { text.add(@culprits_table()) }
   if @vanished_count > 0 { text.add("\n{@vanished_heading()}\n") }
   if @vanished.size > 0 { text.add(@vanished_table()) }

@@ -1,4 +1,4 @@
-import ./helpers { compare }
+import ./helpers { compare, given_work }
 
 const rows = [
   ("main", 100, 202),
@@ -53,4 +53,27 @@ test "with --top 0, both lists still say how long they are" {
     Vanished calls (0 of 1)
 
     """
+}
+
+test "the second line says how much longer the same work takes" {
+  (work, expected) = each(
+    (1000, "1,000 after. The same work takes 100.00% more time."),
+    (2000, "2,000 after. The same work takes the same time."),
+    (5000, "5,000 after. The same work takes 60.00% less time."),
+  )
+
+  text = Report(compare(rows, given_work(1000, work)), 10).text()
+  expect text.lines()[1] == "Work: 1,000 before, {expected}"
+}
+
+test "the least change in time isn't called the same time" {
+  most = Int.max_value()
+  text = Report(compare(rows, given_work(most / 2, most)), 10).text()
+  expect text.contains("The same work takes <0.01% less time.\n")
+}
+
+test "under the work, a culprit grew most where its time did, and not its share" {
+  shifted = [("x;f", 10, 60), ("y;f", 100, 200), ("rest", 890, 1740)]
+  expect Report(compare(shifted), 1).findings[0].callers == ["x"]
+  expect Report(compare(shifted, given_work(1, 1)), 2).findings[1].callers == ["y"]
 }

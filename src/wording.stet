@@ -29,6 +29,22 @@ pub fn run_lengths(totals: Totals) -> Text {
   "{totals.before.with_noun("sample", "samples")} before, {totals.after.with_commas()} after"
 }
 
+// What a function is judged by, as in "own share".
+pub fn quantity(measure: Measure) -> Str {
+  if measure.basis is :shares { "share" } else { "time" }
+}
+
+pub fn work_done(measure: Measure) -> Text {
+  "Work: {measure.work.before.with_commas()} before, {measure.work.after.with_commas()} after."
+}
+
+pub fn overall_change(measure: Measure) -> Text {
+  growth = measure.overall_growth()
+  if growth == 0 { return "The same work takes the same time." }
+  direction = if growth > 0 { "more" } else { "less" }
+  "The same work takes {percent(measure.change(growth.abs()))} {direction} time."
+}
+
 // The nearest callers come last, so if there are many, those are the ones to show.
 pub fn callers(frames: [Text]) -> Text {
   shown = 4
