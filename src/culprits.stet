@@ -104,6 +104,24 @@ pub fn rank(comparison: Comparison) -> List<Culprit> {
   culprits
 }
 
+// The overall change in three parts, in the units of `Work.growth`.
+pub data Sums { listed: i128, other: i128, savings: i128 }
+
+// `ranking` has all of the culprits, of which the first `top` are listed.
+pub fn add_up(comparison: Comparison, ranking: [Culprit], top: Size) -> Sums {
+  work = comparison.measure.work
+  listed = ranking.first_items(top)
+  var savings: i128 = 0
+  for _, own in own_samples(comparison.stacks) { savings += min(work.growth(own), 0) }
+  Sums { listed: growth_of(listed, work), other: growth_of(ranking[listed.size..], work), savings }
+}
+
+fn growth_of(culprits: [Culprit], work: Work) -> i128 {
+  var total: i128 = 0
+  for culprit in culprits { total += work.growth(culprit.own) }
+  total
+}
+
 fn own_samples(stacks: [Stack]) -> Map<Text, Counts> {
   claim every name: Text {
     own = result.get(name) else Counts {}

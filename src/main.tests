@@ -163,3 +163,97 @@ test "a malformed --work is refused, and nothing is saved" with scenarios {
     expect read_file("graph.svg") is none
   })
 }
+
+test "--work ranks by time, and accounts for all of the change" with scenarios {
+  with_tool(
+    () => expect_summary(
+      """
+        main;search;escape 1000
+        main;search;rank 6000
+        main;checkout;cache_get 200
+        main;checkout;sum 2500
+        main;log 300
+        """,
+      """
+        main;search;escape 1560
+        main;search;rank 7200
+        main;checkout;tax;compile 6000
+        main;checkout;sum 2880
+        main;log 384
+        """,
+      "--work 1000:1200 --top 2",
+      """
+        10,000 samples before, 18,024 after
+        Work: 1,000 before, 1,200 after. The same work takes 50.20% more time.
+
+        Likely culprits, by growth in their own time (2 of 3)
+        #      change  before   after  function  grew most under
+        1  +50.00 pts      0%  50.00%  compile   main > checkout > tax
+        2   +3.00 pts  10.00%  13.00%  escape    main > search
+        Listed: +53.00 pts. Other growth: +0.20 pts. Savings: -3.00 pts.
+
+        Vanished calls
+        before  function   was under
+         2.00%  cache_get  main > checkout
+
+        """,
+    )
+  )
+}
+
+test "a faster callee leaves its caller unranked" with scenarios {
+  with_tool(
+    () => expect_summary(
+      "main;a 1000\nmain;a;b 9000\n",
+      "main;a 1000\nmain;a;b 1000\n",
+      "--work 1:1",
+      """
+        10,000 samples before, 2,000 after
+        Work: 1 before, 1 after. The same work takes 80.00% less time.
+
+        No function's own time grew
+        Listed: no change. Other growth: no change. Savings: -80.00 pts.
+
+        """,
+    )
+  )
+}
+
+test "under --work, up to nine new samples may be noise" with scenarios {
+  with_tool(
+    () => expect_summary(
+      "main;hash 100\nmain;idle 900\n",
+      "main;hash 100\nmain;idle 881\nmain;nine 9\nmain;ten 10\n",
+      "--work 7:7",
+      """
+        1,000 samples before, 1,000 after
+        Work: 7 before, 7 after. The same work takes the same time.
+
+        Likely culprits, by growth in their own time
+        #     change  before  after  function             grew most under
+        1  +1.00 pts      0%  1.00%  ten                  main
+        2  +0.90 pts      0%  0.90%  nine (may be noise)  main
+        Listed: +1.90 pts. Other growth: no change. Savings: -1.90 pts.
+
+        """,
+    )
+  )
+}
+
+test "with --top 0, the sums follow the heading" with scenarios {
+  with_tool(
+    () => expect_summary(
+      "main;a 300\nmain;b 100\n",
+      "main;a 900\nmain;b 200\n",
+      "--work 1:2 --top 0",
+      """
+        400 samples before, 1,100 after
+        Work: 1 before, 2 after. The same work takes 37.50% more time.
+
+        Likely culprits, by growth in their own time (0 of 1)
+        Listed: no change. Other growth: +37.50 pts. Savings: no change.
+
+        """,
+    )
+  )
+}

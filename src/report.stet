@@ -1,7 +1,7 @@
 // What a comparison found, as it's told to the user.
 import unicode
 import ./counts { Counts, Work }
-import ./culprits { Culprit, outranks, own_samples_rose }
+import ./culprits { Culprit, Sums, outranks, own_samples_rose }
 import ./measure { Measure }
 import ./profiles { Comparison, Stack }
 import ./vanished { VanishedCall, vanished_calls }
@@ -21,6 +21,7 @@ pub type Report {
   pub readonly measure: Measure,
   pub readonly findings: List<Finding>,
   pub readonly culprit_count: Size,
+  pub readonly sums: Sums?,
   pub readonly vanished: List<VanishedCall>,
   pub readonly vanished_count: Size,
 }
@@ -95,6 +96,7 @@ pub fn Report.new(comparison: Comparison, top: Size) -> Report {
     measure,
     findings,
     culprit_count: ranked.size,
+    sums: if measure.basis is :shares { none } else { culprits.add_up(comparison, ranked, top) },
     vanished: gone.first_items(top),
     vanished_count: gone.size,
   }
@@ -153,6 +155,16 @@ pub fn Report.culprits_heading(self) -> Text {
   "Likely culprits, by growth in their own {quantity}{portion(@findings.size, @culprit_count)}"
 }
 
+// The line that follows the culprits. It's empty if they're measured in shares.
+pub fn Report.sums_sentences(self) -> List<Text> {
+  sums = @sums else return []
+  [
+    "Listed: {wording.change(@measure.change(sums.listed))}.",
+    "Other growth: {wording.change(@measure.change(sums.other))}.",
+    "Savings: {wording.change(@measure.change(sums.savings))}.",
+  ]
+}
+
 pub fn Report.vanished_heading(self) -> Text {
   "Vanished calls{portion(@vanished.size, @vanished_count)}"
 }
@@ -169,6 +181,7 @@ pub fn Report.text(self) -> Text {
 
   text.add("\n{@culprits_heading()}\n")
   if @findings.size > 0 { text.add(@culprits_table()) }
+  if @sums is not none { text.add("{@sums_sentences().join(" ")}\n") }
   if @vanished_count > 0 { text.add("\n{@vanished_heading()}\n") }
   if @vanished.size > 0 { text.add(@vanished_table()) }
   text

@@ -77,3 +77,17 @@ test "under the work, a culprit grew most where its time did, and not its share"
   expect Report(compare(shifted), 1).findings[0].callers == ["x"]
   expect Report(compare(shifted, given_work(1, 1)), 2).findings[1].callers == ["y"]
 }
+
+test "a function counts in one sum, however its stacks changed" {
+  moved = [("x;f", 50, 0), ("y;f", 0, 60), ("x;g", 30, 10), ("y;g", 0, 5), ("h", 20, 22)]
+  expect Report(compare(moved, given_work(1, 1)), 1).sums_sentences()
+    == ["Listed: +10.00 pts.", "Other growth: +2.00 pts.", "Savings: -15.00 pts."]
+}
+
+test "identical proportions in the same time have sums, which are all zero" {
+  expect Report(compare([("a", 1, 3), ("a;b", 2, 6)], given_work(1, 3)), 10).text().ends_with("""
+    No function's own time grew
+    Listed: no change. Other growth: no change. Savings: no change.
+
+    """)
+}
