@@ -16,6 +16,7 @@ data Options {
   after: cli.FileOrDash,  // the profile from after it, or - for standard input
   out: cli.File?,  // save the SVG here, and print the ranking in its place
   work: Text?,  // compare time per unit of work, given the work done before and after
+  unchanged: cli.AnyText?,  // the same, but the work is the samples in this unchanged function
   top: Size = 10,  // how many culprits and vanished calls to list
   title: Text = "Before and after",  // the picture's heading
   width: picture.Width = 1200,  // the picture's width
@@ -27,6 +28,7 @@ Options is cli.Cli {
   after as "AFTER",
   out as "-o --out FILE",
   work as "--work B:A",
+  unchanged as "--unchanged NAME",
   top as "-n --top N",
   width as "--width PIXELS",
   min_width as "--min-width PIXELS"
@@ -43,6 +45,15 @@ fn Options.input(self, side: Side) -> read cli.FileOrDash {
 }
 
 fn Options.basis(self) -> Basis {
+  if @unchanged is some(name) {
+    if @work is not none {
+      fail Failure.cannot_start("--work and --unchanged can't both be given")
+    }
+
+    // Bytes that aren't UTF-8 are read as they are in a profile.
+    return :unchanged(system.raw_name_bytes(name.text()).utf8_lossy())
+  }
+
   text = @work else return :shares
   work = Work.parse(text)
     else fail Failure.cannot_start("--work has to be B:A, two whole numbers from 1 to 2^63 - 1")
@@ -76,7 +87,13 @@ fn read_profiles(options: Options) -> Comparison {
   var tally = Tally()
   for side in Side.all { read_profile(edit tally, side, options.input(side)) }
   tally.finish(basis) catch e {
-    fail Failure.bad_profile("{options.input(e.side).text()}: the profile has no samples")
+    fail match e {
+      profiles.NoSamples { side } =>
+        Failure.bad_profile("{options.input(side).text()}: the profile has no samples")
+      profiles.NoWork { side, function } => Failure.cannot_start(
+        "--unchanged: {options.input(side).text()} has no samples in {function}"
+      )
+    }
   }
 }
 

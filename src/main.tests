@@ -257,3 +257,61 @@ test "with --top 0, the sums follow the heading" with scenarios {
     )
   )
 }
+
+test "--unchanged takes the work from a function's samples" with scenarios {
+  with_tool(
+    () => expect_summary(
+      """
+        main;parse 100
+        main;parse;expr;parse;lex 300
+        main;parser 100
+        main;draw;copy 400
+        main;save;copy 100
+        """,
+      """
+        main;parse;parse 200
+        main;parse;expr;parse;lex 600
+        main;parser 290
+        main;draw;copy 1400
+        main;save;copy 600
+        """,
+      "--unchanged parse",
+      """
+        1,000 samples before, 3,090 after
+        Work: 400 before, 800 after (samples in parse). The same work takes 54.50% more time.
+
+        Likely culprits, by growth in their own time
+        #      change  before    after  function               grew most under
+        1  +50.00 pts  50.00%  100.00%  copy                   main > draw
+        2   +4.50 pts  10.00%   14.50%  parser (may be noise)  main
+        Listed: +54.50 pts. Other growth: no change. Savings: no change.
+
+        """,
+    )
+  )
+}
+
+test "--unchanged needs samples in both profiles, and no --work" with scenarios {
+  (options, message) = each(
+    ("before after --unchanged cache", "--unchanged: after has no samples in cache"),
+    ("before after --unchanged regex", "--unchanged: before has no samples in regex"),
+    ("before after --unchanged pars", "--unchanged: before has no samples in pars"),
+    ("some zero --unchanged parse", "--unchanged: zero has no samples in parse"),
+    ("before after --unchanged parse --work 1:1", "--work and --unchanged can't both be given"),
+  )
+
+  with_tool(() => {
+    write_file("some", "main;parse 5\nmain;draw 5\n")
+    write_file("zero", "main;parse 0\nmain;draw 9\n")
+    expect run_command("{options} -o graph.svg") == refusal(2, message)
+    expect read_file("graph.svg") is none
+  })
+}
+
+test "the unchanged function's name may begin with a dash" with scenarios {
+  with_tool(() => {
+    write_file("app", "main;-[View:draw] 5\nmain 1\n")
+    expect run_command("app app --unchanged -[View:draw] -o graph.svg").stdout
+      .contains("Work: 5 before, 5 after (samples in -[View:draw]). ")
+  })
+}

@@ -2,8 +2,9 @@
 import big { Integer }
 import ./counts { Counts, Side, Totals, Work }
 
-// What the user says about how much work each run did. With `shares`, that's nothing.
-pub type Basis = shares | work(Work)
+// What the user says about how much work each run did. With `shares`, that's nothing. With
+// `unchanged`, it's the samples inside that function.
+pub type Basis = shares | work(Work) | unchanged(Text)
 
 pub data Measure { totals: Totals, work: Work, basis: Basis }
 
@@ -39,6 +40,9 @@ pub fn Measure.may_be_noise(self, counts: Counts) -> Bool {
   match @basis {
     :shares => shares_are_close(counts, @totals.before, @totals.after)
     :work(_) => rates_are_close(counts, @work)
+    // The work is itself sampled, so it's as uncertain as the function's samples are.
+    :unchanged(_) =>
+      shares_are_close(counts, i128(counts.before) + @work.before, i128(counts.after) + @work.after)
   }
 }
 

@@ -36,3 +36,20 @@ test "given the work, a change of exactly three standard errors may be noise" {
   expect by_work(1, 2).may_be_noise(Counts { before: 12, after: 60 })
   expect not by_work(1, 2).may_be_noise(Counts { before: 12, after: 61 })
 }
+
+fn by_function(before: Int, after: Int) -> Measure {
+  Measure { ..by_work(before, after), basis: :unchanged("f") }
+}
+
+test "work that's sampled has noise of its own" {
+  counts = Counts { before: 100, after: 150 }
+  expect not by_work(100, 100).may_be_noise(counts) and by_function(100, 100).may_be_noise(counts)
+  expect by_function(900, 857).may_be_noise(Counts { before: 100, after: 143 })
+  expect not by_function(900, 856).may_be_noise(Counts { before: 100, after: 144 })
+}
+
+test "a function's samples and the work may add up to more than an Int" {
+  most = Int.max_value()
+  expect by_function(most, most).may_be_noise(Counts { before: most - 1000, after: most })
+  expect not by_function(most, most).may_be_noise(Counts { before: most / 2, after: most })
+}

@@ -24,6 +24,15 @@ pub spec fn own_after(stacks: [Stack], name: Str) -> Int {
   stacks.sum(stack => if stack.frames.last() == name { stack.counts.after } else { 0 })
 }
 
+// The samples whose stack has function `name` anywhere, each counted once.
+spec fn inside_before(stacks: [Stack], name: Text) -> Int {
+  stacks.sum(stack => if stack.frames.has(name) { stack.counts.before } else { 0 })
+}
+
+spec fn inside_after(stacks: [Stack], name: Text) -> Int {
+  stacks.sum(stack => if stack.frames.has(name) { stack.counts.after } else { 0 })
+}
+
 pub spec fn folding_to(lines: [Stack], frames: [Text]) -> List<Stack> {
   lines.filter(line => fold_of(line.frames) == frames)
 }
@@ -114,6 +123,8 @@ pub type Comparison {
   claim match @requested.basis {
     :shares => @requested.work == @totals.as_work()
     :work(work) => @requested.work == work
+    :unchanged(name) => @requested.work.before == inside_before(@given, name)
+      and @requested.work.after == inside_after(@given, name)
   }
   claim @measure
     == if all_changed_alike(@stacks, @totals, @requested.work) {
@@ -124,6 +135,7 @@ pub type Comparison {
 
 pub data TooManySamples {}
 pub data NoSamples { side: Side }
+pub data NoWork { side: Side, function: Text }
 
 // The samples that have been read so far.
 pub type Tally {
@@ -214,7 +226,11 @@ pub fn Tally.add(edit self, side: Side, frames: Frames, count: Count) {
 
 // A run with no samples has no proportions, so there's nothing to compare it by.
 pub fn Tally.finish(take self, basis: Basis = :shares) -> Comparison {
-  claim fails == (old @total.before == 0 or old @total.after == 0)
+  claim fails
+    == (old @total.before == 0
+      or old @total.after == 0
+      or (basis is :unchanged(name)
+        and (inside_before(old @given, name) == 0 or inside_after(old @given, name) == 0)))
   claim if succeeds {
     result.totals.before == old @total.before and result.totals.after == old @total.after
   }
@@ -246,16 +262,31 @@ pub fn Tally.finish(take self, basis: Basis = :shares) -> Comparison {
   prove stacks.all_distinct(stack => stack.frames)
   sort_stacks(edit stacks)
   totals = Totals { before: @total.before, after: @total.after }
-  requested = Measure { totals, work: work_done(totals, basis), basis }
+  requested = Measure { totals, work: work_done(stacks, totals, basis), basis }
   measure = if changed_alike(stacks, requested) { Measure.by_share(totals) } else { requested }
   Comparison { stacks, totals, requested, measure, dropped: take @dropped, given: @given }
 }
 
-fn work_done(totals: Totals, basis: Basis) -> Work {
+fn work_done(stacks: [Stack], totals: Totals, basis: Basis) -> Work {
   match basis {
     :shares => totals.as_work()
     :work(work) => work
+    :unchanged(function) => {
+      inside = samples_inside(stacks, function)
+      if inside.before == 0 { fail NoWork { side: :before, function } }
+      if inside.after == 0 { fail NoWork { side: :after, function } }
+      Work { before: inside.before, after: inside.after }
+    }
   }
+}
+
+fn samples_inside(stacks: [Stack], name: Text) -> Counts {
+  var total = Counts {}
+  for stack in stacks {
+    if stack.frames.has(name) { total = total.plus(stack.counts) }
+  }
+
+  total
 }
 
 fn changed_alike(stacks: [Stack], measure: Measure) -> Bool {

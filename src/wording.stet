@@ -1,5 +1,6 @@
 // How numbers and stacks are written, in the picture and in the summary alike.
-import ./counts { Counts, Totals }
+import printf
+import ./counts { Counts, Totals, Work }
 import ./measure { Measure }
 
 // A part of the whole that isn't zero is never written as zero.
@@ -35,7 +36,14 @@ pub fn quantity(measure: Measure) -> Str {
 }
 
 pub fn work_done(measure: Measure) -> Text {
-  "Work: {measure.work.before.with_commas()} before, {measure.work.after.with_commas()} after."
+  source = if measure.basis is :unchanged(name) {
+    " (samples in {printf.replace_control_chars(name)})"
+  } else {
+    ""
+  }
+
+  Work { before, after } = measure.work
+  "Work: {before.with_commas()} before, {after.with_commas()} after{source}."
 }
 
 pub fn overall_change(measure: Measure) -> Text {

@@ -41,3 +41,8 @@ cmp out graph.svg
 
 ln -s loop loop
 expect_exit 3 "$PROGRAM" before after -o loop
+
+# A name that isn't UTF-8 is the same name on the command line as in a profile.
+printf 'main;caf\351 3\nmain 1\n' > latin
+expect_exit 0 "$PROGRAM" latin latin --unchanged "$(printf 'caf\351')" -o graph.svg
+expect_text out 'Work: 3 before, 3 after'
