@@ -315,3 +315,30 @@ test "the unchanged function's name may begin with a dash" with scenarios {
       .contains("Work: 5 before, 5 after (samples in -[View:draw]). ")
   })
 }
+
+test "the picture has the work and the sums, and says what 100% is" with scenarios {
+  with_tool(() => {
+    svg = run_command("before after --unchanged render").stdout
+    expect svg.contains(
+      each(
+        ">Work: 50 before, 100 after (samples in render). The same work takes 400.00% more time.<",
+        ">100% is the time that a unit of work took before. ",
+        ">Own time: shrank<",
+        ">Listed: +410.00 pts. Other growth: no change. Savings: -10.00 pts.<",
+      )
+    )
+
+    alike = run_command("before before --work 2:1").stdout
+    expect alike.contains(">100% is the whole of each run") and not alike.contains("Listed")
+  })
+}
+
+test "a long name is cut short in the picture, and can't add markup" with scenarios {
+  with_tool(() => {
+    name = "<b>{"x".repeat(200)}"
+    write_file("long", "{name} 1\n")
+    svg = run_command("long long --width 900 --unchanged {name}").stdout
+    expect svg.contains("(samples in &lt;b&gt;xx") and svg.contains("x…).</text>")
+    expect svg.contains(">The same work takes the same time.<")
+  })
+}

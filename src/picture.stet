@@ -1,7 +1,7 @@
 // The whole SVG image: a heading, a legend, the graph and the tables.
 import markup
 import ./boxes { MinWidth }
-import ./drawing { fit, margin }
+import ./drawing { columns_in, fit, margin, wrap }
 import ./graph { Graph }
 import ./profiles { Comparison }
 import ./report { Report }
@@ -15,47 +15,75 @@ pub type Width = Int where 900 <= it <= 1_000_000, "has to be from 900 to 1,000,
 pub data Settings { title: Text, width: Width, min_box_width: Size }
 
 const style: Html = embed "style.html"
-const graph_top = 104
+const first_note_y = 56
+const note_height = 18
 
 pub fn draw(comparison: Comparison, report: Report, settings: Settings) -> Text {
   graph_width = settings.width - 2 * margin
   root = boxes.build(comparison, MinWidth { pixels: settings.min_box_width, graph_width })
   graph = Graph(root, comparison.measure, graph_width)
+  notes = notes_on(report, F64(graph_width))
+  legend_y = first_note_y + notes.size * note_height + 10
+  graph_top = legend_y + 20
   lists = tables.draw(report, graph_top + graph.height(), settings.width)
   height = lists.y + margin
 
   image: Html = """
     <svg xmlns="http://www.w3.org/2000/svg" width="{settings.width}" height="{height}" viewBox="0 0 {settings.width} {height}">
     {style}<rect width="100%" height="100%" fill="#ffffff"/>
-    {heading(report, settings)}{legend()}{graph.draw(graph_top, report.ranks())}{lists.lines}</svg>
+    {heading(notes, settings)}{legend(report, legend_y)}{graph.draw(graph_top, report.ranks())}{lists.lines}</svg>
 
     """
   image.xml()
 }
 
-fn heading(report: Report, settings: Settings) -> Html {
+// The lines below the title, which have `room` pixels.
+fn notes_on(report: Report, room: F64) -> List<Html> {
+  measure = report.requested
+  lengths = wording.run_lengths(measure.totals)
+  widths: Html = "A box's width is its average share of the two runs."
+  if measure.basis is :shares { return ["{lengths}. {widths}"] }
+
+  var notes: List<Html> = ["{lengths}."]
+  work = [wording.work_done(measure, columns_in(room)), wording.overall_change(measure)]
+  for line in wrap(work, room) { notes.push("{line}") }
+  whole = if report.changed_alike() {
+    "the whole of each run, since everything changed alike"
+  } else {
+    "the time that a unit of work took before"
+  }
+
+  notes.push("100% is {whole}. {widths}")
+  notes
+}
+
+fn heading(notes: [Html], settings: Settings) -> List<Html> {
   // The title's font is half as large again as the others.
   title = fit(settings.title, F64(settings.width - 2 * margin) / 1.5)
-  """
-    <text class="title" x="{margin}" y="34">{title}</text>
-    <text class="note" x="{margin}" y="56">{wording.run_lengths(report.measure.totals)}. A box's width is its average share of the two runs.</text>
+  var lines: List<Html> = ["<text class=\"title\" x=\"{margin}\" y=\"34\">{title}</text>\n"]
+  for at, note in notes {
+    y = first_note_y + at * note_height
+    lines.push("<text class=\"note\" x=\"{margin}\" y=\"{y}\">{note}</text>\n")
+  }
 
-    """
+  lines
 }
 
-fn legend() -> Html {
+// `y` is the baseline of its text.
+fn legend(report: Report, y: Int) -> Html {
   left = margin + 134
   right = left + Shade.all.size * 24
-  swatches = Shade.all.map(shade => swatch(left + Int(shade) * 24, shade))
+  top = y - 11
+  swatches = Shade.all.map(shade => swatch(left + Int(shade) * 24, top, shade))
   """
-    <text class="note" x="{margin}" y="84">Own share: shrank</text>
-    {swatches}<text class="note" x="{right + 8}" y="84">grew</text>
-    <g class="vanished"><rect x="{right + 70}" y="73" width="23" height="14" rx="2"/></g>
-    <text class="note" x="{right + 101}" y="84">vanished</text>
+    <text class="note" x="{margin}" y="{y}">Own {wording.quantity(report.requested)}: shrank</text>
+    {swatches}<text class="note" x="{right + 8}" y="{y}">grew</text>
+    <g class="vanished"><rect x="{right + 70}" y="{top}" width="23" height="14" rx="2"/></g>
+    <text class="note" x="{right + 101}" y="{y}">vanished</text>
 
     """
 }
 
-fn swatch(x: Int, shade: Shade) -> Html {
-  "<rect x='{x}' y='73' width='23' height='14' rx='2' fill='{shade.fill}'/>\n"
+fn swatch(x: Int, y: Int, shade: Shade) -> Html {
+  "<rect x='{x}' y='{y}' width='23' height='14' rx='2' fill='{shade.fill}'/>\n"
 }

@@ -10,7 +10,8 @@ import ./wording
 
 const line_height = 20
 
-// Where the columns that have a fixed width are. Numbers are aligned on the right.
+// Where the columns that have a fixed width are. Numbers are aligned on the right, and those
+// that can pass 100% are kept brief enough to fit.
 const rank_end = 48
 const bar_start = 58
 const bar_length = 90.0
@@ -36,6 +37,10 @@ pub fn draw(report: Report, top: Int, width: Int) -> Tables {
     for at, finding in report.findings { tables.add_finding(at + 1, finding, first) }
   }
 
+  for line in drawing.wrap(report.sums_sentences(), F64(width - 2 * margin)) {
+    tables.add_line(line)
+  }
+
   if report.vanished_count > 0 { tables.add_heading(report.vanished_heading()) }
   if report.vanished.size > 0 {
     tables.add_column_names("was under")
@@ -48,6 +53,11 @@ pub fn draw(report: Report, top: Int, width: Int) -> Tables {
 fn Tables.add_heading(edit self, heading: Str) {
   @y += 2 * line_height
   @lines.push("<text class='heading' x='{margin}' y='{@y}'>{heading}</text>\n")
+}
+
+fn Tables.add_line(edit self, line: Str) {
+  @y += line_height
+  @lines.push("<text class='note' x='{margin}' y='{@y}'>{line}</text>\n")
 }
 
 fn Tables.add_column_names(edit self, last: Str) {
@@ -70,9 +80,9 @@ fn Tables.add_finding(edit self, rank: Int, finding: Finding, first: Finding) {
   length = bar_length * @measure.change_in(culprit.own) / @measure.change_in(first.culprit.own)
   shade = if finding.may_be_noise { Shade.grew } else { Shade.grew_most }
   cells = @cells(Row {
-    change: wording.change(@measure.change_in(culprit.own)),
+    change: wording.change(@measure.change_in(culprit.own), is_brief: true),
     before: wording.percent(@measure.part(culprit.own, :before)),
-    after: wording.percent(@measure.part(culprit.own, :after)),
+    after: wording.percent(@measure.part(culprit.own, :after), is_brief: true),
     name: culprit.name,
     remark: finding.remark(),
     callers: wording.callers(finding.callers),

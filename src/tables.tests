@@ -1,4 +1,4 @@
-import ./helpers { compare }
+import ./helpers { compare, given_work }
 
 fn drawn(rows: [(Str, Int, Int)]) -> List<Text> {
   draw(Report(compare(rows), 10), 0, 900).lines.map(line => "{line.text()}")
@@ -27,4 +27,12 @@ test "with no change there's only a line that says so" {
 test "vanished calls are counted even if none is listed" {
   lines = draw(Report(compare([("a", 1, 0), ("b", 1, 1)]), 0), 0, 900).lines
   expect lines.size == 2 and lines[1].text().contains(">Vanished calls (0 of 1)<")
+}
+
+test "the sums come between the culprits and the vanished calls" {
+  report = Report(compare([("a", 1, 0), ("b", 1, 1000)], given_work(1, 1)), 10)
+  lines = draw(report, 0, 900).lines.map(line => "{line.text()}")
+  expect has_all(lines[2], [">+49950 pts<", ">50000%<", "(50000.00%), +49950.00 pts<"])
+  expect lines[3].contains(">Listed: +49950.00 pts. Other growth: no change. Savings: -50.00 pts.<")
+  expect lines[4].contains(">Vanished calls<")
 }

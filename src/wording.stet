@@ -1,23 +1,38 @@
 // How numbers and stacks are written, in the picture and in the summary alike.
 import printf
+import unicode
 import ./counts { Counts, Totals, Work }
 import ./measure { Measure }
 
-// A part of the whole that isn't zero is never written as zero.
-pub fn percent(part: F64) -> Text {
-  if part == 0.0 { "0%" } else { "{hundredths(part)}%" }
+const brief_size = 7
+
+// A part of the whole that isn't zero is never written as zero. If it `is_brief`, the number has
+// at most `brief_size` characters.
+pub fn percent(part: F64, is_brief: Bool = false) -> Text {
+  if part == 0.0 { "0%" } else { "{hundredths(part, is_brief)}%" }
 }
 
 // A change in such a part, in percentage points.
-pub fn change(part: F64) -> Text {
+pub fn change(part: F64, is_brief: Bool = false) -> Text {
   if part == 0.0 { return "no change" }
   sign = if part > 0.0 { "+" } else { "-" }
-  "{sign}{hundredths(part.abs())} pts"
+  "{sign}{hundredths(part.abs(), is_brief)} pts"
 }
 
-fn hundredths(part: F64) -> Text {
+fn hundredths(part: F64, is_brief: Bool) -> Text {
   number = part * 100.0
-  if number < 0.01 { "<0.01" } else { number.to_fixed(2) }
+  if number < 0.01 { return "<0.01" }
+  full = number.to_fixed(2)
+  if not is_brief or full.size <= brief_size { return full }
+  whole = number.to_fixed(0)
+  if whole.size <= brief_size { whole } else { with_exponent(whole) }
+}
+
+// Rounds a long whole number to three digits.
+fn with_exponent(digits: Str) -> Text {
+  first_four = digits[..4].parse_digits(10) else panic("a number begins with digits")
+  rounded = "{(first_four + 5) / 10}"  // This has a fourth digit if 9995 or more was rounded up.
+  "{rounded[..1]}.{rounded[1..3]}e{digits.size - 4 + rounded.size}"
 }
 
 pub fn samples(counts: Counts, measure: Measure) -> Text {
@@ -35,15 +50,13 @@ pub fn quantity(measure: Measure) -> Str {
   if measure.basis is :shares { "share" } else { "time" }
 }
 
-pub fn work_done(measure: Measure) -> Text {
-  source = if measure.basis is :unchanged(name) {
-    " (samples in {printf.replace_control_chars(name)})"
-  } else {
-    ""
-  }
-
+// A function's name is cut short if the sentence would take more than `columns`.
+pub fn work_done(measure: Measure, columns: Int = Int.max_value()) -> Text {
   Work { before, after } = measure.work
-  "Work: {before.with_commas()} before, {after.with_commas()} after{source}."
+  amounts = "Work: {before.with_commas()} before, {after.with_commas()} after"
+  :unchanged(name) = measure.basis else return "{amounts}."
+  name_room = columns - "{amounts} (samples in ).".size
+  "{amounts} (samples in {unicode.truncate(printf.replace_control_chars(name), name_room)})."
 }
 
 pub fn overall_change(measure: Measure) -> Text {
@@ -71,3 +84,18 @@ test "a change is written in points, and a small one keeps its sign" {
   expect change(measure.change_in(Counts { before: 10, after: 100_000 })) == "no change"
   expect change(measure.change_in(Counts { before: 10, after: 99_999 })) == "-<0.01 pts"
 }
+
+test "a brief number has at most seven characters" {
+  (part, expected) = each(
+    (99.9999, "9999.99%"),
+    (99.99999, "10000%"),
+    (99_999.99, "9999999%"),
+    (99_999.999, "1.00e7%"),
+    (123_500.0, "1.24e7%"),
+    (9.996e36, "1.00e39%"),
+  )
+
+  expect percent(part, is_brief: true) == expected
+}
+
+expect percent(123_500.0) == "12350000.00%"
