@@ -20,6 +20,7 @@ awk 'BEGIN {
 }' > before
 { cat before; echo 'module::step_0_0;slow 5000'; } > after
 expect_culprit slow
+expect_culprit slow --unchanged leaf_7
 
 # One caller with 200,000 children, which are merged and then aren't.
 awk 'BEGIN { for (line = 0; line < 200000; line++) print "main;f" line, 1 }' > before
@@ -28,6 +29,8 @@ expect_culprit f7
 grep -q '(200,000 small calls)' graph.svg
 expect_culprit f7 --min-width 0
 test "$(grep -c 'class="box"' graph.svg)" = 200002
+expect_culprit f7 --min-width 0 --work 2:1
+grep -qF '(10 of 200,000)' out
 
 # Recursion that's a million calls deep.
 echo 'main 1' > before
@@ -38,6 +41,7 @@ test "$(grep -c 'class="box' graph.svg)" = 5
 # 100,000 different functions in one stack, which can't be folded.
 awk 'BEGIN { for (depth = 0; depth < 100000; depth++) printf "f%d;", depth; print "top 1" }' > after
 expect_culprit top
+expect_culprit top --work 1:1
 
 # 500 samples of an interpreter, whose recursion takes varied paths and so mostly doesn't fold.
 awk 'BEGIN {
@@ -54,3 +58,6 @@ echo 'a 9223372036854775807' > before
 echo 'b 9223372036854775807' > after
 expect_culprit b
 grep -qF '+100.00 pts' out
+expect_culprit b --work 9223372036854775807:1
+expect_culprit b --work 1:9223372036854775807
+grep -qF 'Listed: +<0.01 pts. Other growth: no change. Savings: -100.00 pts.' out

@@ -27,7 +27,7 @@ def fold(stack):
 
 
 class Model:
-    def __init__(self, before, after):
+    def __init__(self, before, after, work=None, unchanged=None):
         self.runs = [[(fold(stack), count) for stack, count in run] for run in (before, after)]
         self.totals = self.samples(lambda stack: True)
         self.paths = {stack[:depth] for run in self.runs for stack, count in run if count
@@ -35,6 +35,17 @@ class Model:
         # The chains of calls that each run made, including those that folding goes on to drop.
         self.made = [{fold(stack[:depth]) for stack, count in run if count
                       for depth in range(len(stack) + 1)} for run in (before, after)]
+
+        self.unchanged = unchanged
+        if unchanged:
+            work = tuple(sum(count for stack, count in run if unchanged in stack)
+                         for run in (before, after))
+        self.stated_work = self.work = work
+        self.overall = self.change(self.totals)
+        stacks = (self.shares(self.samples(lambda stack: stack == path)) for path in self.paths)
+        self.changed_alike = self.overall != 0 and all(was == now for was, now in stacks)
+        if self.changed_alike:
+            self.work = None
 
     def samples(self, wanted):
         return tuple(sum(count for stack, count in run if wanted(stack)) for run in self.runs)
@@ -45,8 +56,15 @@ class Model:
     def shares(self, counts):
         return [Fraction(count, total) for count, total in zip(counts, self.totals)]
 
+    def parts(self, counts):
+        """What the percentages show: a share of each run, or of the time that the work took before."""
+        if not self.work:
+            return self.shares(counts)
+        return [Fraction(counts[0], self.totals[0]),
+                counts[1] * Fraction(*self.work) / self.totals[0]]
+
     def change(self, counts):
-        before, after = self.shares(counts)
+        before, after = self.parts(counts)
         return after - before
 
     def width(self, counts):
@@ -55,13 +73,19 @@ class Model:
     def fill(self, own, total):
         if self.change(own) == 0:
             return GRAY
-        percent = 100 * abs(self.change(own)) / max(self.shares(total))
+        percent = 100 * abs(self.change(own)) / max(self.parts(total))
         return (REDS if self.change(own) > 0 else BLUES)[sum(percent >= at for at in (10, 30, 55))]
 
     def may_be_noise(self, counts):
-        pooled = Fraction(sum(counts), sum(self.totals))
-        variance = pooled * (1 - pooled) * sum(Fraction(1, total) for total in self.totals)
-        return self.change(counts) ** 2 <= 9 * variance
+        (b, a), totals = counts, self.totals
+        if self.work:
+            B, A = self.work
+            if not self.unchanged:
+                return (a * B - b * A) ** 2 <= 9 * (a + b) * A * B
+            totals = (b + B, a + A)
+        pooled = Fraction(sum(counts), sum(totals))
+        variance = pooled * (1 - pooled) * sum(Fraction(1, total) for total in totals)
+        return (Fraction(a, totals[1]) - Fraction(b, totals[0])) ** 2 <= 9 * variance
 
     def remark(self, paths):
         was_made, is_made = (any(path in made for path in paths) for made in self.made)
@@ -90,6 +114,11 @@ class Model:
         grown = [(name, counts, self.grew_most_under(name))
                  for name, counts in own if self.change(counts) > 0]
         return sorted(grown, key=lambda culprit: -self.change(culprit[1]))
+
+    def sums(self, top):
+        grown = [self.change(counts) for _, counts, _ in self.culprits()]
+        changes = [self.change(self.samples(lambda stack: stack[-1] == name)) for name in NAMES]
+        return sum(grown[:top]), sum(grown[top:]), sum(change for change in changes if change < 0)
 
     def grew_most_under(self, name):
         paths = sorted(path for path in self.paths if path[-1] == name)
@@ -138,6 +167,7 @@ def check_boxes(svg, model, min_width, top):
     bottom = int(drawn[0][0].get("y"))
     for (rect, group), (row, x, name, remark, own, total) in zip(drawn, expected):
         assert tooltip(group) == (name, total, own)
+        check_hover(group, model, total, own)
         assert int(rect.get("y")) == bottom - row * ROW_HEIGHT
         # Lengths are written to a hundredth of a pixel.
         assert abs(float(rect.get("x")) - x) < 0.0051
@@ -155,22 +185,55 @@ def check_number(text, unit, share):
     elif share < Fraction(1, 10_000):
         assert text == "<0.01" + unit
     else:
-        assert text.endswith(unit) and abs(float(text[:-len(unit)]) - 100 * share) < 0.0051
+        # Only the work can take a number past 100%, and so past the digits that a float has.
+        allowed = max(0.0051, 100 * share * 1e-14)
+        assert re.fullmatch(r"\d+\.\d\d" + unit, text)
+        assert abs(float(text[:-len(unit)]) - 100 * share) < allowed
 
 
 def check_change(text, change):
-    assert text[0] == ("+" if change > 0 else "-")
-    check_number(text[1:], " pts", abs(change))
+    if change == 0:
+        assert text == "no change"
+    else:
+        assert text[0] == ("+" if change > 0 else "-")
+        check_number(text[1:], " pts", abs(change))
+
+
+def hover_numbers(line):
+    """Returns the change, and the percentages before and after."""
+    before, after, change = re.fullmatch(r"\w+: \S+ \((.*)\) → \S+ \((.*)\), (.*)", line).groups()
+    return [change, before, after]
+
+
+def check_hover(group, model, *all_counts):
+    """Returns the numbers on the last line."""
+    for line, counts in zip(group.find(SVG + "title").text.split("\n")[1:], all_counts):
+        numbers = hover_numbers(line)
+        check_change(numbers[0], model.change(counts))
+        for number, part in zip(numbers[1:], model.parts(counts)):
+            check_number(number, "%", part)
+    return numbers
+
+
+def check_brief(cell, full):
+    """The picture's list rounds a number from 10,000, and gives it an exponent from 10,000,000."""
+    sign, number, unit = re.fullmatch(r"([-+<]*)([\d.]+)(.*)", full).groups()
+    if float(number) < 10_000:
+        assert cell == full
+        return
+    is_whole = float(number) < 9_999_999.5
+    pattern = r"\d{5,7}" if is_whole else r"\d\.\d\de\d+"
+    brief = re.fullmatch(f"{re.escape(sign)}({pattern}){unit}", cell)[1]
+    assert abs(float(brief) - float(number)) <= (0.5 if is_whole else 0.0051 * 10 ** int(brief[5:]))
 
 
 def chain(callers):
     return " > ".join(["…"] * (len(callers) > 4) + list(callers[-4:])) or "(top level)"
 
 
-def check_drawn_row(cells, model, name, counts, callers):
-    check_change(cells[0], model.change(counts))
-    for cell, share in zip(cells[1:3], model.shares(counts)):
-        check_number(cell, "%", share)
+def check_drawn_row(cells, numbers, name, callers):
+    for cell, number in zip(cells, numbers):
+        check_brief(cell, number)
     room = 53  # The columns that the callers have. A longer chain keeps its end.
     under = chain(callers)
     assert cells[3:] == [name, under if len(under) <= room else "…" + under[1 - room:]]
@@ -180,11 +243,32 @@ def heading(title, size, top):
     return title + (f" ({top} of {size})" if size > top else "")
 
 
+def check_work(line, model):
+    source = f" (samples in {model.unchanged})" if model.unchanged else ""
+    start = "Work: {:,} before, {:,} after".format(*model.stated_work) + source
+    ending = re.fullmatch(re.escape(start) + r"\. The same work takes (.*) time\.", line)[1]
+    if model.overall == 0:
+        assert ending == "the same"
+    else:
+        number, direction = ending.split()
+        assert direction == ("more" if model.overall > 0 else "less")
+        check_number(number, "%", abs(model.overall))
+
+
+def check_sums(line, model, top):
+    assert sum(model.sums(top)) == model.overall
+    sums = re.fullmatch(r"Listed: (.*)\. Other growth: (.*)\. Savings: (.*)\.", line).groups()
+    for text, change in zip(sums, model.sums(top)):
+        check_change(text, change)
+
+
 def check_lists(svg, printed, model, top):
     """The picture and the summary have the same lists, and the summary has nothing else."""
     culprits, vanished = model.culprits(), model.vanished()
-    headings = [heading("Likely culprits, by growth in their own share", len(culprits), top)
-                if culprits else "No function's own share grew"]
+    own = "time" if model.stated_work else "share"
+    headings = ["Everything changed alike, so no function is ranked" if model.changed_alike
+                else heading(f"Likely culprits, by growth in their own {own}", len(culprits), top)
+                if culprits else f"No function's own {own} grew"]
     if vanished:
         headings.append(heading("Vanished calls", len(vanished), top))
     assert headings == [text.text for text in svg.findall(SVG + "text[@class='heading']")]
@@ -192,6 +276,16 @@ def check_lists(svg, printed, model, top):
     before, after = model.totals
     lengths = f"{before:,} sample{'s' * (before != 1)} before, {after:,} after"
     lines = [[lengths], [""], headings[:1]]
+    notes = " ".join(texts(svg))
+    assert f"Own {own}: shrank" in notes
+    assert ("100% is the time that a unit of work took before." in notes) == bool(model.work)
+    assert ("Listed: " in notes) == bool(model.work)
+    if model.stated_work:
+        line = printed.splitlines()[1]
+        check_work(line, model)
+        assert f"{lengths}. {line} 100% is " in notes
+        lines.insert(1, [line])
+
     drawn = groups(svg, "culprit")
     assert [tooltip(group) for group in drawn] == [culprit[:2] for culprit in culprits[:top]]
     if drawn:
@@ -200,8 +294,15 @@ def check_lists(svg, printed, model, top):
         name += " (may be noise)" * model.may_be_noise(counts)
         mark, *cells = texts(group)
         assert mark == f"#{rank}"
-        check_drawn_row(cells, model, name, counts, callers)
-        lines.append([str(rank), *cells[:4], chain(callers)])
+        numbers = check_hover(group, model, counts)
+        check_drawn_row(cells, numbers, name, callers)
+        lines.append([str(rank), *numbers, name, chain(callers)])
+
+    if model.work:
+        line = printed.splitlines()[len(lines)]
+        check_sums(line, model, top)
+        assert line in notes
+        lines.append([line])
 
     drawn = groups(svg, "lost")
     assert [tooltip(group) for group in drawn] == [call[:2] for call in vanished[:top]]
@@ -211,21 +312,25 @@ def check_lists(svg, printed, model, top):
         lines.append(["before", "function", "was under"])
     for group, (name, counts, callers) in zip(drawn, vanished):
         cells = texts(group)
-        check_drawn_row(cells, model, name, counts, callers)
+        check_drawn_row(cells, check_hover(group, model, counts), name, callers)
         lines.append([cells[1], name, chain(callers)])
 
     assert [re.split("  +", line.strip()) for line in printed.splitlines()] == lines
 
 
-def draw_and_check(before, after, min_width, top=99):
+def draw_and_check(before, after, min_width, top=99, work=None, unchanged=None):
     for name, run in (("before", before), ("after", after)):
         with open(name, "w") as file:
             file.writelines(f"{';'.join(stack)} {count}\n" for stack, count in run)
     options = ["-o", "graph.svg", "-n", str(top), "--min-width", str(min_width)]
+    if work:
+        options += ["--work", "{}:{}".format(*work)]
+    if unchanged:
+        options += ["--unchanged", unchanged]
     printed = subprocess.check_output([os.environ["PROGRAM"], "before", "after", *options])
     svg = ElementTree.parse("graph.svg").getroot()
 
-    model = Model(before, after)
+    model = Model(before, after, work, unchanged)
     check_boxes(svg, model, min_width, top)
     check_lists(svg, printed.decode(), model, top)
     return svg
@@ -277,9 +382,39 @@ def check_seed(seed):
     draw_and_check(recursive_run(rng, cycle), recursive_run(rng, cycle), min_width)
 
 
+def check_seed_with_work(seed):
+    rng = random.Random(seed)
+    min_width, top = rng.choice([0, 7, 61, 307]), rng.choice([0, 1, 2, 99])
+    before = random_run(rng)
+    after = random_run(rng) + rng.sample(before, len(before) // 2) + before[:1]
+    work = rng.choices([1, 2, 3, 1000, 1200, 10**6, 2**63 - 2, 2**63 - 1], k=2)
+    unchanged = rng.choice(before[0][0])
+    draw_and_check(before, after, min_width, top, work)
+    draw_and_check(before, after, min_width, top, unchanged=unchanged)
+    small_work = (rng.randint(1, 4), rng.randint(1, 4))
+    draw_and_check(round_run(rng), round_run(rng), 116 * rng.randint(0, 4), top, small_work)
+
+    # The same proportions show no change, whatever the work.
+    scale = rng.choice([1, 3, 10**15 + 37])
+    longer = [(stack, count * scale) for stack, count in reversed(before)]
+    for option in ({"work": work}, {"work": (1, scale)}, {"unchanged": unchanged}):
+        svg = draw_and_check(before, longer, min_width, **option)
+        assert {group.find(SVG + "rect").get("fill") for group in groups(svg, "box")} == {GRAY}
+        assert not groups(svg, "culprit")
+
+    # One function gets faster or slower, and the others take as long as they did for each unit.
+    changed, factor = rng.choice(NAMES), rng.choice([1, 2, 4, 50])
+    after = [(stack, count * (factor if stack[-1] == changed else 3)) for stack, count in before]
+    svg = draw_and_check(before, after, 0, work=(1, 3))
+    red = [group for group in groups(svg, "box") if group.find(SVG + "rect").get("fill") in REDS]
+    blamed = {tooltip(group)[0] for group in red + groups(svg, "culprit")}
+    assert blamed <= ({changed} if factor > 3 else set())
+
+
 for seed in range(150):
     try:
         check_seed(seed)
+        check_seed_with_work(seed)
     except Exception:
         print(f"failed with seed {seed}")
         raise
