@@ -132,7 +132,7 @@ pub fn build(comparison: Comparison, min_width: MinWidth) -> FlameBox {
   claim result.total.after == comparison.totals.after
 
   // Profiles with identical proportions show no change.
-  claim if are_steady(comparison.stacks, work) { result.is_steady(work) }
+  claim if are_steady(comparison.stacks, comparison.totals.as_work()) { result.is_steady(work) }
   claim if has_same_proportions(comparison) { result.is_steady(work) }
 
   // A caller is never blamed for growth that belongs wholly to what it calls.
@@ -147,6 +147,7 @@ pub fn build(comparison: Comparison, min_width: MinWidth) -> FlameBox {
   }
 
   proof given.folding_invents_no_change(comparison)
+  proof profiles.same_shares_are_steady(comparison)
   box_of(:all, comparison.dropped.trail(), comparison.stacks, 0, comparison.measure, min_width)
 }
 

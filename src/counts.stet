@@ -68,6 +68,11 @@ pub spec fn Work.is_steady(self, counts: Counts) -> Bool {
   counts.after * @before == counts.before * @after
 }
 
+// What `growth` returns, for sums in claims.
+pub spec fn Work.exact_growth(self, counts: Counts) -> Int {
+  counts.after * @before - counts.before * @after
+}
+
 // The change in samples per unit of work, in units of 1 / (@before * @after). It's a whole number
 // so that equal rates give exactly 0, with no rounding to be mistaken for a change.
 pub fn Work.growth(self, counts: Counts) -> i128 {

@@ -4,7 +4,7 @@
 // up over all of its callers. Time in what it calls never counts against it.
 import ./counts { Counts, Work }
 import ./given { has_same_proportions, never_rose_itself }
-import ./profiles { Comparison, Stack, own_after, own_before }
+import ./profiles { Comparison, Stack, after_in, are_steady, before_in, own_after, own_before }
 
 pub data Culprit { name: Text, own: Counts }
 
@@ -25,6 +25,21 @@ pub spec fn own_growth(comparison: Comparison, name: Str) -> Int {
 pub spec fn outranks(comparison: Comparison, first: Str, second: Str) -> Bool {
   own_growth(comparison, first) > own_growth(comparison, second)
     or (own_growth(comparison, first) == own_growth(comparison, second) and first < second)
+}
+
+pub spec fn growth_in(culprits: [Culprit], work: Work) -> Int {
+  culprits.sum(culprit => work.exact_growth(culprit.own))
+}
+
+// The changes of just the functions that shrank, added up.
+spec fn savings_in(functions: [MapEntry<Text, Counts>], work: Work) -> Int {
+  functions.sum(entry => min(work.exact_growth(entry.value), 0))
+}
+
+// How much longer the same work takes, in the units of `Work.growth`.
+pub spec fn overall_change(comparison: Comparison) -> Int {
+  after_in(comparison.given) * comparison.measure.work.before
+    - before_in(comparison.given) * comparison.measure.work.after
 }
 
 pub fn rank(comparison: Comparison) -> List<Culprit> {
@@ -65,12 +80,33 @@ pub fn rank(comparison: Comparison) -> List<Culprit> {
   }
 
   claim if has_same_proportions(comparison) { result.size == 0 } by {
-    if result.size > 0 { prove never_rose_itself(comparison, result[0].name) }
+    given.folding_invents_no_change(comparison)
+    if result.size > 0 and has_same_proportions(comparison) {
+      no_rise_adds_up(comparison.stacks, comparison.measure.work, result[0].name)
+    }
   }
+
+  // Whatever the others did, a function isn't ranked unless it takes longer for the work given.
+  claim every culprit in result {
+    comparison.requested.work.rose(
+      own_before(comparison.given, culprit.name),
+      own_after(comparison.given, culprit.name),
+    )
+  } by {
+    if comparison.measure != comparison.requested {
+      no_rise_adds_up(comparison.stacks, comparison.measure.work, culprit.name)
+    }
+  }
+
+  // The culprits and the functions that shrank account for all of the change.
+  claim growth_in(result, comparison.measure.work)
+      + savings_in(own_samples(comparison.stacks).entry_list(), comparison.measure.work)
+    == overall_change(comparison)
 
   work = comparison.measure.work
   var culprits = List<Culprit>()
   by_name = own_samples(comparison.stacks)
+  proof changes_add_up(by_name.entry_list(), work)
   for name, own in by_name {
     invariant culprits.all_distinct(culprit => culprit.name)
     invariant every culprit in culprits {
@@ -84,6 +120,10 @@ pub fn rank(comparison: Comparison) -> List<Culprit> {
         culprits.any(culprit => culprit.name == done)
       }
     }
+
+    invariant growth_in(culprits, work)
+        + _rest.entry_list().sum(entry => max(work.exact_growth(entry.value), 0))
+      == by_name.entry_list().sum(entry => max(work.exact_growth(entry.value), 0))
 
     if work.growth(own) > 0 { culprits.push(Culprit { name, own }) }
   }
@@ -109,14 +149,29 @@ pub data Sums { listed: i128, other: i128, savings: i128 }
 
 // `ranking` has all of the culprits, of which the first `top` are listed.
 pub fn add_up(comparison: Comparison, ranking: [Culprit], top: Size) -> Sums {
+  claim result.listed == growth_in(ranking.first_items(top), comparison.measure.work)
+  claim result.other == growth_in(ranking[min(top, ranking.size)..], comparison.measure.work)
+  claim result.savings
+    == savings_in(own_samples(comparison.stacks).entry_list(), comparison.measure.work)
+  claim result.listed + result.other == growth_in(ranking, comparison.measure.work)
+
   work = comparison.measure.work
   listed = ranking.first_items(top)
   var savings: i128 = 0
-  for _, own in own_samples(comparison.stacks) { savings += min(work.growth(own), 0) }
+  by_name = own_samples(comparison.stacks)
+  for _, own in by_name {
+    invariant savings + savings_in(_rest.entry_list(), work)
+      == savings_in(by_name.entry_list(), work)
+
+    savings += min(work.growth(own), 0)
+  }
+
   Sums { listed: growth_of(listed, work), other: growth_of(ranking[listed.size..], work), savings }
 }
 
 fn growth_of(culprits: [Culprit], work: Work) -> i128 {
+  claim result == growth_in(culprits, work)
+
   var total: i128 = 0
   for culprit in culprits { total += work.growth(culprit.own) }
   total
@@ -128,8 +183,13 @@ fn own_samples(stacks: [Stack]) -> Map<Text, Counts> {
     own.before == own_before(stacks, name) and own.after == own_after(stacks, name)
   }
 
+  claim result.entry_list().sum(entry => entry.value.before) == before_in(stacks)
+  claim result.entry_list().sum(entry => entry.value.after) == after_in(stacks)
+
   var by_name = Map<Text, Counts>()
   for done, stack in stacks {
+    invariant by_name.entry_list().sum(entry => entry.value.before) == before_in(stacks[..done])
+    invariant by_name.entry_list().sum(entry => entry.value.after) == after_in(stacks[..done])
     invariant every name: Text {
       own = by_name.get(name) else Counts {}
       own.before == own_before(stacks[..done], name)
@@ -156,10 +216,11 @@ pub proof fn a_caller_is_never_blamed(comparison: Comparison, caller: Text) {
 }
 
 pub proof fn same_proportions_have_no_culprit(comparison: Comparison) {
-  require every stack in comparison.stacks { comparison.measure.work.is_steady(stack.counts) }
+  require are_steady(comparison.stacks, comparison.totals.as_work())
 
   claim rank(comparison).size == 0
 
+  profiles.same_shares_are_steady(comparison)
   if rank(comparison).first() is some(culprit) {
     a_caller_is_never_blamed(comparison, culprit.name)
   }
@@ -171,4 +232,13 @@ pub proof fn no_rise_adds_up(stacks: [Stack], work: Work, name: Text) {
   claim not work.rose(own_before(stacks, name), own_after(stacks, name))
 
   if stacks.size > 0 { no_rise_adds_up(stacks[..stacks.size - 1], work, name) }
+}
+
+proof fn changes_add_up(entries: [MapEntry<Text, Counts>], work: Work) {
+  claim entries.sum(entry => max(work.exact_growth(entry.value), 0))
+      + entries.sum(entry => min(work.exact_growth(entry.value), 0))
+    == entries.sum(entry => entry.value.after) * work.before
+      - entries.sum(entry => entry.value.before) * work.after
+
+  if entries.size > 0 { changes_add_up(entries[..entries.size - 1], work) }
 }

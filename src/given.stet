@@ -2,7 +2,7 @@
 // recursion isn't folded yet. This states their conditions that way, and carries them through
 // folding. Only claims use it.
 import ./counts { Side, Work }
-import ./profiles { Comparison, Stack, after_in, before_in, folding_to, is_sampled }
+import ./profiles { Comparison, Stack, after_in, are_steady, before_in, folding_to, is_sampled }
 import ./recursion { fold_of, passes_through }
 
 spec fn lines_with(lines: [Stack], frames: [Text]) -> List<Stack> {
@@ -89,16 +89,19 @@ pub proof fn callers_are_sampled(lines: [Stack], side: Side, chain: [Text], call
 }
 
 pub proof fn folding_invents_no_change(comparison: Comparison) {
-  spec work = comparison.measure.work
+  spec lengths = comparison.totals.as_work()
   claim if has_same_proportions(comparison) {
-    every stack in comparison.stacks { work.is_steady(stack.counts) }
+    are_steady(comparison.stacks, lengths)
+      and are_steady(comparison.stacks, comparison.measure.work)
   }
 
   if has_same_proportions(comparison) {
-    prove every stack in comparison.stacks { work.is_steady(stack.counts) } by {
-      lines_add_up(comparison.given, work, stack.frames, 1)
-      lines_add_up(comparison.given, work, stack.frames, -1)
+    prove every stack in comparison.stacks { lengths.is_steady(stack.counts) } by {
+      lines_add_up(comparison.given, lengths, stack.frames, 1)
+      lines_add_up(comparison.given, lengths, stack.frames, -1)
     }
+
+    profiles.same_shares_are_steady(comparison)
   }
 }
 
@@ -108,7 +111,8 @@ pub proof fn folding_invents_no_rise(comparison: Comparison, name: Text) {
     every stack in comparison.stacks { stack.frames.last() != name or not stack.rose(work) }
   }
 
-  if never_rose_itself(comparison, name) {
+  // If the measure isn't the one that was requested, everything changed alike and nothing rose.
+  if never_rose_itself(comparison, name) and comparison.measure == comparison.requested {
     prove every stack in comparison.stacks {
       if stack.frames.last() == name { not stack.rose(work) }
     } by {

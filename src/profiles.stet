@@ -160,6 +160,12 @@ pub type Tally {
         == @by_stack.entry_list()
           .sum(entry => if entry.key.last() == name { entry.value.after } else { 0 })
   }
+  claim every name: Text {
+    inside_before(@given, name) == @by_stack.entry_list()
+        .sum(entry => if entry.key.has(name) { entry.value.before } else { 0 })
+      and inside_after(@given, name) == @by_stack.entry_list()
+        .sum(entry => if entry.key.has(name) { entry.value.after } else { 0 })
+  }
   claim every line in @given {
     line.counts == Counts {} or @by_stack.has(fold_of(line.frames))
   }
@@ -258,6 +264,13 @@ pub fn Tally.finish(take self, basis: Basis = :shares) -> Comparison {
     same_own_samples(stacks, entries, name)
   }
 
+  prove every name: Text {
+    inside_before(stacks, name) == inside_before(given, name)
+      and inside_after(stacks, name) == inside_after(given, name)
+  } by {
+    same_samples_inside(stacks, entries, name)
+  }
+
   // They were a Map's keys, which is why none comes twice.
   prove stacks.all_distinct(stack => stack.frames)
   sort_stacks(edit stacks)
@@ -281,6 +294,8 @@ fn work_done(stacks: [Stack], totals: Totals, basis: Basis) -> Work {
 }
 
 fn samples_inside(stacks: [Stack], name: Text) -> Counts {
+  claim result.before == inside_before(stacks, name) and result.after == inside_after(stacks, name)
+
   var total = Counts {}
   for stack in stacks {
     if stack.frames.has(name) { total = total.plus(stack.counts) }
@@ -305,6 +320,11 @@ fn sort_stacks(edit stacks: [Stack]) {
       and own_after(stacks, name) == own_after(old stacks, name)
   }
 
+  claim every name: Text {
+    inside_before(stacks, name) == inside_before(old stacks, name)
+      and inside_after(stacks, name) == inside_after(old stacks, name)
+  }
+
   prove is_strict_weak_order(stacks, (a, b) => a.frames < b.frames)
   stacks.sort_with((a, b) => a.frames < b.frames)
 }
@@ -319,4 +339,36 @@ proof fn same_own_samples(stacks: [Stack], entries: [MapEntry<List<Text>, Counts
     == entries.sum(entry => if entry.key.last() == name { entry.value.before } else { 0 })
   claim own_after(stacks, name)
     == entries.sum(entry => if entry.key.last() == name { entry.value.after } else { 0 })
+}
+
+proof fn same_samples_inside(stacks: [Stack], entries: [MapEntry<List<Text>, Counts>], name: Text) {
+  require stacks.size == entries.size
+  require every at, stack in stacks {
+    stack.frames == entries[at].key and stack.counts == entries[at].value
+  }
+
+  claim inside_before(stacks, name)
+    == entries.sum(entry => if entry.key.has(name) { entry.value.before } else { 0 })
+  claim inside_after(stacks, name)
+    == entries.sum(entry => if entry.key.has(name) { entry.value.after } else { 0 })
+}
+
+// Stacks that kept their shares show no change, whatever work the runs did.
+pub proof fn same_shares_are_steady(comparison: Comparison) {
+  spec totals = comparison.totals
+  spec work = comparison.measure.work
+  claim if are_steady(comparison.stacks, totals.as_work()) { are_steady(comparison.stacks, work) }
+
+  if are_steady(comparison.stacks, totals.as_work()) {
+    prove totals.after * work.before == totals.before * work.after
+    prove every stack in comparison.stacks { work.is_steady(stack.counts) } by {
+      same_ratio(stack.counts, totals, work)
+    }
+  }
+}
+
+proof fn same_ratio(counts: Counts, totals: Totals, work: Work) {
+  require totals.as_work().is_steady(counts)
+  require totals.after * work.before == totals.before * work.after
+  claim work.is_steady(counts)
 }

@@ -66,6 +66,7 @@ pub fn fold(frames: Frames) -> Frames {
 
   // No function is hidden, and no call is invented.
   claim every name in frames { result.has(name) }
+  claim every name in result { frames.has(name) }
   claim every at in 1..result.size { calls(frames, result[at - 1], result[at]) }
 
   // All of the recursion is folded, and a stack that has none is left alone.

@@ -59,6 +59,14 @@ pub fn Report.new(comparison: Comparison, top: Size) -> Report {
     }
   }
 
+  // There are sums unless the measure is shares, and they add up to exactly the overall change.
+  claim (result.sums is none) == (comparison.measure.basis is :shares)
+  claim if result.sums is some(sums) {
+    sums.listed == culprits.growth_in(ranking.first_items(top), comparison.measure.work)
+      and sums.other == culprits.growth_in(ranking[result.findings.size..], comparison.measure.work)
+      and sums.listed + sums.other + sums.savings == culprits.overall_change(comparison)
+  }
+
   claim result.vanished == vanished_calls(comparison).first_items(top)
   claim result.vanished_count == vanished_calls(comparison).size
 
