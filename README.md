@@ -25,21 +25,69 @@ outermost to the innermost, and then a whole number of samples. Either profile c
 standard input. `--help` lists the options. The exit code is 1 for a bad profile, 2 for a bad command
 line or a file that can't be read, and 3 if the output can't be written.
 
+## Comparing the time for the same work
+Shares can mislead. A large regression hides a smaller one, and when a function gets faster, its
+caller's share rises. If you know how much work each run did, say so in one of two ways:
+- `--work B:A` is the work before and after, such as the requests served. **Both runs have to be
+  sampled at the same rate,** or the difference in rate is reported as a change in time.
+- `--unchanged NAME` is a function that you know didn't change. A run's work is its samples with
+  exactly that name anywhere in the stack. **If NAME did change, that skews everything.** So does a
+  change in what it calls, or in how often it's called for the same work.
+
+For example:
+
+    tmp/flamediff examples/before.folded examples/after.folded -o tmp/graph.svg --top 3 --work 1000:2200
+
+    8,143 samples before, 22,607 after
+    Work: 1,000 before, 2,200 after. The same work takes 26.19% more time.
+
+    Likely culprits, by growth in their own time (3 of 20)
+    #      change  before   after  function       grew most under
+    1  +19.05 pts      0%  19.05%  regex_compile  … > handle_request > render > template > format_price
+    2   +8.03 pts   2.46%  10.48%  malloc         … > handle_request > list_orders > db_query > decode_row
+    3   +6.41 pts  11.13%  17.53%  socket_read    … > handle_request > auth > load_session > db_query
+    Listed: +33.49 pts. Other growth: +5.37 pts. Savings: -12.67 pts.
+
+    Vanished calls
+    before  function           was under
+     8.17%  session_cache_get  main > serve > handle_request > auth
+
+100% is now the time that a unit of work took before, so "after" may pass it. The ranking, the colors
+and the percentages all go by that, and the widths stay as they were. The line of sums splits the
+overall change among the listed culprits, those past `--top` and the functions that shrank.
+
+If every folded stack is the same share of both runs, an overall change points at the machine and not
+at a function. It's still reported, but nothing is ranked and the boxes show shares.
+
 ## Reading the picture
-- **Everything is a share of its run,** so the runs needn't be equally long. "+15 pts" means 15
-  percentage points more of the run. When one function grows, the others' shares shrink a little.
+- **Everything is a share of its run,** unless you give the work, so the runs needn't be equally
+  long. "+15 pts" means 15 percentage points more of the run. When one function grows, the others'
+  shares shrink a little.
 - **A box's width** is the average of its shares of the two runs. Hover over it for exact counts.
 - **Its color** is the change in its *own* samples, those in which it was the function running. Red
   grew, blue shrank and gray is the same. A hatched box has vanished.
 - **Recursion is folded:** `a;a;a` is drawn as `a`, and `a;b;a;b;c` as `a;b;c`.
 - **Children narrower than `--min-width`** become one box, such as "(6 small calls)". Its color is
   the change in all that it holds. Merging doesn't affect the lists below the graph.
-- **Culprits** are ranked by the growth in their own share, added up over all of their callers.
+- **Culprits** are ranked by the growth in their own share or time, added up over all of their
+  callers.
+
+## Limits
+- **Depth.** A stack may be 100,000 calls deep after folding. From about 115,000, the program runs out
+  of stack space, exits with 101 and saves nothing.
+- **Pipes.** `-o` refuses to replace a profile, but a pipe doesn't say where its bytes came from. So
+  `cat before | flamediff - after -o before` does replace it.
+- **Line endings.** Lines end in LF or CR LF, and the last needs no ending, so a file that's cut off
+  in the middle of a count gives no warning. A CR alone, or a byte-order mark after the first line,
+  becomes part of a name.
+- **Digits.** Only the first 14 or so digits of a percentage can be trusted. Ranks and colors are
+  worked out exactly.
 
 ## How sure it is
 The proofs start at the profiles' lines once each is parsed, before any folding or merging. They end
 at the numbers and names that the picture and the lists are written from. In between, these are
-proved for every input:
+proved for every input. To grow is to take a larger share or, given the work, more samples for each
+unit of it. The exception is when everything changed alike, and then nothing counts as growing.
 - **No sample is lost or counted twice.** Each folded stack appears once, in sorted order, with the
   samples of just the lines that fold to it. Every function keeps its own samples.
 - **A box's count is exactly its own samples plus its children's,** in each run, even when tiny
@@ -49,11 +97,17 @@ proved for every input:
 - **Every box is placed one row above its caller,** just right of its earlier siblings, and doesn't
   stick out. That's in samples, and not yet in pixels.
 - **A caller is never blamed for what it calls.** A function isn't ranked, and has no red box, unless
-  a stack that ends in it, as it's written in the profiles, took a larger share.
+  a stack that ends in it, as it's written in the profiles, grew.
 - **Identical proportions show no change.** If every stack, as it's written, is the same share of
-  both profiles, every box is gray and nothing is ranked.
-- **A color** is red just when the box's own share grew, and steps up at exactly 10%, 30% and 55%.
-- **The ranking** has just the functions whose own share grew, each once, with their exact counts.
+  both profiles, every box is gray and nothing is ranked, whatever the work.
+- **Given the work,** a function is never ranked unless its own samples per unit of work grew. Shares
+  take the work's place just when every folded stack kept its share and the overall time differs.
+- **The work under `--unchanged`** is the samples of just the lines that have that name, each counted
+  once. The name is refused just when one of the profiles has none.
+- **The three sums** are the growth of the listed culprits, that of the other culprits, and the change
+  in the functions that shrank. Before rounding, they add up to exactly the overall change.
+- **A color** is red just when the box's own samples grew, and steps up at exactly 10%, 30% and 55%.
+- **The ranking** has just the functions whose own samples grew, each once, with their exact counts.
   The largest growth comes first, and ties go by name. `--top` keeps the first of them, and the
   report has the full count. The rank that's chosen for a box is its function's place in that list,
   and only a box where it grew gets one.
@@ -71,9 +125,10 @@ range, which is checked at run time and would stop the program.
 
 These are only tested, mostly by reading the SVG and the printed lists back and comparing them with
 an exact model (test/model.py):
-- reading and parsing the files, and passing the options and each step's results on to the next;
-- writing it all out: pixels, color codes, percentages, labels, headings, and that no box is drawn
-  twice;
+- reading and parsing the files and `--work`, and passing the options and each step's results on to
+  the next;
+- writing it all out: pixels, color codes, percentages, labels, headings, the line about the work,
+  and that no box is drawn twice;
 - which boxes are hatched, or marked "(new)";
 - the number in "(6 small calls)", "may be noise", and ties in "grew most under" and among vanished
   calls.
@@ -82,9 +137,9 @@ Example tests cover the escaping of names and the exit codes. A script tries lin
 descriptors, to test that `-o` doesn't replace a profile and that the picture arrives intact. Nothing
 protects a profile that comes through a pipe. A simulation kills a run, cuts its power and fails
 its disk, to test that it leaves either the old picture or the whole new one. Another script tests
-that deep stacks take about as long as the same number of frames in shallow ones.
+that deep stacks take about as long as the same number of frames in shallow ones, and a third that,
+given the work, no text overlaps or runs off the narrowest picture.
 
 Two profiles of a million stacks each, 1 GB in all, take about 20 seconds and 4 GB of memory. If every
 stack has mutual recursion and few begin alike, allow up to three times as much of each. A stack
-that's still 100,000 calls deep after folding takes under a second, and one of about 115,000 runs out
-of stack space, which stops the program.
+that's still 100,000 calls deep after folding takes under a second.

@@ -10,7 +10,8 @@ import ./profiles { Comparison, Tally }
 import ./report { Report }
 
 // Merges two profiles into one flame graph, as SVG, and ranks the functions whose share grew. Each
-// line of a profile is a folded stack and its count, such as "main;parse;lex 12".
+// line of a profile is a folded stack and its count, such as "main;parse;lex 12". Given the work
+// that each run did, it ranks them by the time that the same work takes.
 data Options {
   before: cli.FileOrDash,  // the profile from before the slowdown, or - for standard input
   after: cli.FileOrDash,  // the profile from after it, or - for standard input
