@@ -147,7 +147,6 @@ pub fn build(comparison: Comparison, min_width: MinWidth) -> FlameBox {
   }
 
   proof given.folding_invents_no_change(comparison)
-  proof profiles.same_shares_are_steady(comparison)
   box_of(:all, comparison.dropped.trail(), comparison.stacks, 0, comparison.measure, min_width)
 }
 

@@ -220,7 +220,6 @@ pub proof fn same_proportions_have_no_culprit(comparison: Comparison) {
 
   claim rank(comparison).size == 0
 
-  profiles.same_shares_are_steady(comparison)
   if rank(comparison).first() is some(culprit) {
     a_caller_is_never_blamed(comparison, culprit.name)
   }

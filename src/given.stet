@@ -100,8 +100,6 @@ pub proof fn folding_invents_no_change(comparison: Comparison) {
       lines_add_up(comparison.given, lengths, stack.frames, 1)
       lines_add_up(comparison.given, lengths, stack.frames, -1)
     }
-
-    profiles.same_shares_are_steady(comparison)
   }
 }
 

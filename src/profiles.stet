@@ -358,17 +358,4 @@ pub proof fn same_shares_are_steady(comparison: Comparison) {
   spec totals = comparison.totals
   spec work = comparison.measure.work
   claim if are_steady(comparison.stacks, totals.as_work()) { are_steady(comparison.stacks, work) }
-
-  if are_steady(comparison.stacks, totals.as_work()) {
-    prove totals.after * work.before == totals.before * work.after
-    prove every stack in comparison.stacks { work.is_steady(stack.counts) } by {
-      same_ratio(stack.counts, totals, work)
-    }
-  }
-}
-
-proof fn same_ratio(counts: Counts, totals: Totals, work: Work) {
-  require totals.as_work().is_steady(counts)
-  require totals.after * work.before == totals.before * work.after
-  claim work.is_steady(counts)
 }
