@@ -73,7 +73,7 @@ at a function. It's still reported, but nothing is ranked and the boxes show sha
   callers.
 
 ## Limits
-- **Depth.** A stack may be 100,000 calls deep after folding. From about 115,000, the program runs out
+- **Depth.** A stack may be 100,000 calls deep after folding. A little past 110,000, the program runs out
   of stack space, exits with 101 and saves nothing.
 - **Pipes.** `-o` refuses to replace a profile, but a pipe doesn't say where its bytes came from. So
   `cat before | flamediff - after -o before` does replace it.
