@@ -1,17 +1,14 @@
 # Notes
 
 ## Open questions
-- **Can a function that didn't grow overall have a red box?** "Nor is such a box red" is read as a
-  box whose own samples per unit of work didn't grow. So if `sort` only moves from one caller to
-  another, it isn't ranked, but its new box is red, as it is without the options.
-- **Should a slowdown that's nearly even count as even?** "Everything changed alike" needs exactly
-  equal shares, which real samples seldom have. One sample off, `--work` ranks every function.
-- **What should the legend say when everything changed alike?** It says "Own time", as with any
-  `--work`, though the boxes then show shares. The line about 100% says so.
+- **Should a hidden function's own samples go to its caller?** They don't, which departs from the
+  ticket for `--hide`. Reading `main;traced 50` as `main 50` would blame `main` when `traced` gets
+  slower, against rule 3, and `traced 50` would have no function left. So a stack always keeps its
+  last call, and a hidden function that has samples of its own has a box for them, and can be ranked.
 
 ## Rules that always hold
 Growth is in a function's share of its run or, with `--work` or `--unchanged`, in its samples per
-unit of work.
+unit of work. With `--hide`, the calls in rules 7 and 8 are those of the functions that aren't hidden.
 
 1. A box's count is exactly its own samples plus its children's, even when tiny children are merged.
 2. No sample is lost or counted twice.
@@ -26,6 +23,9 @@ unit of work.
 9. Given the work, a function whose own samples per unit of work didn't grow is never ranked,
    whatever its callees or any others did. Nor is a box red unless its own did.
 10. Before rounding, the three sums add up to exactly the overall change.
+11. Two profiles that differ only in passing through a hidden function show no change, and no
+    vanished call.
+12. The run lengths, the work and each function's own samples are the same with `--hide` as without.
 
 ## Other rules
 - A line's count is its last word, so names may have spaces. Space around a name is dropped, and
@@ -39,6 +39,7 @@ unit of work.
   `--min-width` isn't tiny.
 - A color's strength is the change in own share, or own time, as a part of the whole box in the run
   where the box is larger by that measure. It steps up on reaching 10%, 30% and 55%.
+- A function that only moves to a new caller isn't ranked, but its box there may be red.
 - Culprits that tie go by name. A culprit's rank is written on the boxes where it grew, if it fits.
   If it grew equally in several stacks, "grew most under" takes the first by name.
 - A culprit is marked "may be noise" if its growth is at most three standard errors. That takes each
@@ -66,8 +67,16 @@ unit of work.
   shrank. The picture has both lines, and says what 100% means.
 - If every folded stack is the same share of both runs, yet the same work takes a different time, the
   boxes are drawn as without the option. The heading is "Everything changed alike, so no function is
-  ranked", and there's no line of sums.
+  ranked", and there's no line of sums. The shares have to be exactly equal, and the legend still
+  says "Own time".
 - A percentage has no commas, as in "5000.00%". An overall change that's tiny is "<0.01% more time".
 - Given the work, the picture's text never overlaps or runs off the edge. A line that's too long
   breaks between sentences, and a NAME that still doesn't fit is cut short. In the picture's list, a
   number from 10,000 drops its decimals, and one from 10,000,000 is written like 1.23e7.
+- `--hide NAME` may be repeated. It takes exactly that name out of every stack of both profiles, except
+  as the last call, before recursion is folded. Stacks that become the same add up. A NAME that's in
+  neither profile is no error, and neither the picture nor the summary says what was hidden.
+- A hidden function is never listed as a vanished call, since it may still be passed through. Its box
+  is hatched, or marked "(new)", just when its caller's is.
+- Hiding the function that `--unchanged` names exits with 2 and saves nothing, before either profile
+  is read. The message gives the name.
