@@ -53,3 +53,15 @@ test "one unit of the most work is still a change" {
   expect names(rows, given_work(most, most - 1)) == ["a"]
   expect names(rows, given_work(most, most)) == []
 }
+
+test "a caller isn't blamed for the own samples of a function that's hidden" {
+  rows = [("main", 10, 10), ("main;traced", 10, 90), ("main;traced;load", 80, 80)]
+  expect rank(compare(rows, each(Basis.shares, given_work(1, 1)), hidden: ["traced"]))
+    == [Culprit { name: "traced", own: Counts { before: 10, after: 90 } }]
+}
+
+test "a hidden function that got faster doesn't cover up its caller's growth" {
+  rows = [("main", 10, 40), ("main;traced", 40, 10), ("load", 50, 50)]
+  expect rank(compare(rows, hidden: ["traced"]))
+    == [Culprit { name: "main", own: Counts { before: 10, after: 40 } }]
+}

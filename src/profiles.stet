@@ -2,6 +2,7 @@
 import ./chains { Chains }
 import ./counts { Count, Counts, Side, Totals, Work }
 import ./folded { Frames }
+import ./hiding { shorten }
 import ./measure { Basis, Measure }
 import ./recursion { fold, fold_of, passes_through }
 
@@ -137,8 +138,9 @@ pub data TooManySamples {}
 pub data NoSamples { side: Side }
 pub data NoWork { side: Side, function: Text }
 
-// The samples that have been read so far.
+// The samples that have been read so far, with the `hidden` functions taken out of their stacks.
 pub type Tally {
+  hidden: Set<Text>,
   by_stack: Map<List<Text>, Counts>,
   total: Counts,
   dropped: Chains,
@@ -171,10 +173,10 @@ pub type Tally {
   }
   claim were_dropped(@dropped, @given)
 
-pub fn Tally.new() -> Tally {
+pub fn Tally.new(take hidden: Set<Text> = Set()) -> Tally {
   claim result.given.size == 0
 
-  Tally { by_stack: Map(), total: Counts {}, dropped: Chains(), given: proof_only([]) }
+  Tally { hidden, by_stack: Map(), total: Counts {}, dropped: Chains(), given: proof_only([]) }
 }
 
 spec fn Tally.samples(self, side: Side, frames: List<Text>) -> Int {
@@ -183,7 +185,7 @@ spec fn Tally.samples(self, side: Side, frames: List<Text>) -> Int {
 }
 
 // Adds one line of a profile, as it's given.
-pub fn Tally.add(edit self, side: Side, frames: Frames, count: Count) {
+pub fn Tally.add(edit self, side: Side, take frames: Frames, count: Count) {
   spec counts_given = if side is :before {
     Counts { before: count }
   } else {
@@ -218,11 +220,12 @@ pub fn Tally.add(edit self, side: Side, frames: Frames, count: Count) {
   @given = proof_only(@given + [Stack { frames, counts: added }])
   if count == 0 { return }
 
-  folded = fold(frames)
-  if folded.size < frames.size {
-    @dropped.add(side, frames)
+  shortened = shorten(frames, @hidden)
+  folded = fold(shortened)
+  if folded.size < shortened.size {
+    @dropped.add(side, shortened)
   } else {
-    proof recursion.nothing_was_dropped(frames)
+    proof recursion.nothing_was_dropped(shortened)
   }
 
   edit counts = @by_stack.get_or_insert(folded, Counts {})

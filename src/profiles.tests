@@ -31,3 +31,12 @@ test "stacks that fold alike add up" {
   expect tally.finish().stacks
     == [Stack { frames: ["main", "sort"], counts: Counts { before: 3, after: 4 } }]
 }
+
+test "hiding comes before folding, and stacks that become the same add up" {
+  var tally = Tally(Set.of<Text>(["memo"]))
+  tally.add(:before, ["walk", "memo", "walk"], 1)
+  tally.add(:before, ["memo", "walk"], 2)
+  tally.add(:after, ["walk"], 4)
+  expect tally.finish().stacks
+    == [Stack { frames: ["walk"], counts: Counts { before: 3, after: 4 } }]
+}
