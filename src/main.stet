@@ -18,6 +18,7 @@ data Options {
   out: cli.File?,  // save the SVG here, and print the ranking in its place
   work: Text?,  // compare time per unit of work, given the work done before and after
   unchanged: cli.AnyText?,  // the same, but the work is the samples in this unchanged function
+  hide: List<cli.AnyText>,  // take this wrapper out from between its callers and what it calls
   top: Size = 10,  // how many culprits and vanished calls to list
   title: Text = "Before and after",  // the picture's heading
   width: picture.Width = 1200,  // the picture's width
@@ -30,6 +31,7 @@ Options is cli.Cli {
   out as "-o --out FILE",
   work as "--work B:A",
   unchanged as "--unchanged NAME",
+  hide as "--hide NAME",
   top as "-n --top N",
   width as "--width PIXELS",
   min_width as "--min-width PIXELS"
@@ -45,14 +47,18 @@ fn Options.input(self, side: Side) -> read cli.FileOrDash {
   }
 }
 
+// Bytes that aren't UTF-8 are read as they are in a profile.
+fn function_name(argument: cli.AnyText) -> Text {
+  system.raw_name_bytes(argument.text()).utf8_lossy()
+}
+
 fn Options.basis(self) -> Basis {
   if @unchanged is some(name) {
     if @work is not none {
       fail Failure.cannot_start("--work and --unchanged can't both be given")
     }
 
-    // Bytes that aren't UTF-8 are read as they are in a profile.
-    return :unchanged(system.raw_name_bytes(name.text()).utf8_lossy())
+    return :unchanged(function_name(name))
   }
 
   text = @work else return :shares
@@ -85,7 +91,12 @@ fn read_profiles(options: Options) -> Comparison {
   }
 
   basis = options.basis()
-  var tally = Tally()
+  hidden = Set.of(options.hide.map(function_name))
+  if basis is :unchanged(function) and hidden.has(function) {
+    fail Failure.cannot_start("--hide and --unchanged can't both name {function}")
+  }
+
+  var tally = Tally(hidden)
   for side in Side.all { read_profile(edit tally, side, options.input(side)) }
   tally.finish(basis) catch e {
     fail match e {

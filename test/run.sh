@@ -31,6 +31,7 @@ expect_text err 'no such file or folder'
 
 expect_exit 0 "$PROGRAM" --help
 expect_text out usage
+expect_text out '--hide NAME'
 
 cp before kept
 expect_exit 2 "$PROGRAM" - after -o before < before
@@ -46,3 +47,8 @@ expect_exit 3 "$PROGRAM" before after -o loop
 printf 'main;caf\351 3\nmain 1\n' > latin
 expect_exit 0 "$PROGRAM" latin latin --unchanged "$(printf 'caf\351')" -o graph.svg
 expect_text out 'Work: 3 before, 3 after'
+
+printf 'main;caf\351;brew 3\nmain 1\n' > latin
+printf 'main;brew 3\nmain 1\n' > plain
+expect_exit 0 "$PROGRAM" latin plain --hide "$(printf 'caf\351')"
+"$PROGRAM" plain plain | cmp - out
