@@ -1,4 +1,5 @@
 // The tree of boxes that the graph draws, with the children that are too small to see merged.
+import hint
 import ./branches { begin_alike, branches, callee_of, calling, comes_before }
 import ./chains { Trail }
 import ./counts { Counts, Runs, Totals, Work }
@@ -147,17 +148,21 @@ pub fn build(comparison: Comparison, min_width: MinWidth) -> FlameBox {
   }
 
   proof given.folding_invents_no_change(comparison)
-  box_of(:all, comparison.dropped.trail(), comparison.stacks, 0, comparison.measure, min_width)
+  runs = Runs { before: true, after: true }
+  trail = comparison.dropped.trail()
+  box_of(:all, runs, trail, comparison.stacks, 0, comparison.measure, comparison.hidden, min_width)
 }
 
 // `stacks` are those that pass through the box, which stands for their first `depth` frames.
 // `trail` has followed those frames.
 fn box_of(
   label: Label,
+  runs: Runs,
   trail: Trail,
   stacks: [Stack],
   depth: Size,
   measure: Measure,
+  hidden: Set<Text>,
   min_width: MinWidth,
 ) -> FlameBox {
   spec totals = measure.totals
@@ -225,15 +230,19 @@ fn box_of(
     prove identical(group, calling(stacks, depth, callee_of(group, depth)))
     counts = total_of(group)
     proof changes_add_up(group, work)
-    match group[0].frames.get(depth) {
-      none => own = own.plus(counts)
-      some(callee) if is_tiny(counts, measure.totals, min_width) => {
-        tiny = tiny.plus(counts)
-        tiny_runs = tiny_runs.plus(trail.then(callee).runs(counts))
-        tiny_count += 1
-      }
-      some(callee) => children.push(
-        box_of(:function(callee), trail.then(callee), group, depth + 1, measure, min_width)
+    callee = group[0].frames.get(depth) else {
+      own = own.plus(counts)
+      continue
+    }
+
+    (next, callee_runs) = follow_call(trail, runs, callee, counts, hidden)
+    if is_tiny(counts, measure.totals, min_width) {
+      tiny = tiny.plus(counts)
+      tiny_runs = tiny_runs.plus(callee_runs)
+      tiny_count += 1
+    } else {
+      children.push(
+        box_of(:function(callee), callee_runs, next, group, depth + 1, measure, hidden, min_width)
       )
     }
   }
@@ -257,7 +266,22 @@ fn box_of(
   proof sum_by_pieces(stacks, groups, stack => own_part(stack, depth).after)
   proof changes_add_up(stacks, work)
   total = total_of(stacks)
-  FlameBox { label, runs: trail.runs(total), own, total, children }
+  FlameBox { label, runs, own, total, children }
+}
+
+// Returns the trail on to `callee`, and the runs that called it. A hidden function may be passed
+// through in any run that its caller is in.
+fn follow_call(
+  trail: Trail,
+  caller_runs: Runs,
+  callee: Text,
+  counts: Counts,
+  hidden: Set<Text>,
+) -> (Trail, Runs) {
+  // Inlined, the lookups take stack space at each level of `box_of`, and so limit a stack's depth.
+  hint.no_inline()
+  next = trail.then(callee)
+  (next, if hidden.has(callee) { caller_runs } else { next.runs(counts) })
 }
 
 proof fn changes_add_up(stacks: [Stack], work: Work) {

@@ -4,8 +4,8 @@ import ./measure { Basis }
 import ./report { Report }
 
 // Draws a graph that's 1,000 pixels wide, and returns the markup of each box.
-fn drawn(rows: [(Str, Int, Int)], basis: Basis = :shares) -> List<Text> {
-  comparison = compare(rows, basis)
+fn drawn(rows: [(Str, Int, Int)], basis: Basis = :shares, hidden: List<Text> = []) -> List<Text> {
+  comparison = compare(rows, basis, hidden)
   root = boxes.build(comparison, no_merging)
   ranks = Report(comparison, 10).ranks()
   Graph(root, comparison.measure, 1000).draw(0, ranks).map(box => "{box.text()}")
@@ -47,6 +47,14 @@ test "a call that's only folded away in one run is neither vanished nor new" {
   (before, after) = each((5, 0), (0, 5))
   all = drawn([("even;odd;even", before, after), ("even;odd;even;odd", after, before)])
   expect not all.any(box => box.contains("vanished") or box.contains("(new)"))
+}
+
+test "a hidden function's box is only vanished or new along with its caller's" {
+  (before, after, remark) = each((5, 0, "vanished"), (0, 5, "new"))
+  rows = [("a;traced", before, after), ("a;traced;load", 5, 5), ("b;traced", before, after)]
+  all = drawn(rows, hidden: ["traced"])
+  expect all.count(box => box.contains("<title>traced\n")) == 1
+  expect all.count(box => box.contains("<title>traced ({remark})\n")) == 1
 }
 
 test "a culprit's rank is on the boxes where it grew" {

@@ -88,8 +88,8 @@ pub spec fn all_changed_alike(stacks: [Stack], totals: Totals, work: Work) -> Bo
 }
 
 // `given` has the lines of both profiles as they were read, unfolded and unmerged, so that claims
-// can start from those. It isn't kept at run time. `dropped` has the chains of calls that folding
-// took out of them.
+// can start from those. It isn't kept at run time. The `hidden` functions were taken out of them
+// first, and `dropped` has the chains of calls that folding then took out.
 //
 // The boxes and the lists go by `measure`. That's the `requested` one, unless everything changed
 // alike, which points at the machine and not at a function. Then they go by shares.
@@ -98,6 +98,7 @@ pub type Comparison {
   pub readonly totals: Totals,
   pub readonly requested: Measure,
   pub readonly measure: Measure,
+  pub readonly hidden: Set<Text>,
   pub readonly dropped: Chains,
   pub readonly given: ProofOnly<List<Stack>>,
 }
@@ -280,7 +281,15 @@ pub fn Tally.finish(take self, basis: Basis = :shares) -> Comparison {
   totals = Totals { before: @total.before, after: @total.after }
   requested = Measure { totals, work: work_done(stacks, totals, basis), basis }
   measure = if changed_alike(stacks, requested) { Measure.by_share(totals) } else { requested }
-  Comparison { stacks, totals, requested, measure, dropped: take @dropped, given: @given }
+  Comparison {
+    stacks,
+    totals,
+    requested,
+    measure,
+    hidden: take @hidden,
+    dropped: take @dropped,
+    given: @given,
+  }
 }
 
 fn work_done(stacks: [Stack], totals: Totals, basis: Basis) -> Work {

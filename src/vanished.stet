@@ -16,8 +16,10 @@ spec fn through(stacks: [Stack], chain: [Text]) -> List<Stack> {
 }
 
 // Whether the chain's last call was sampled only before, while its caller is still sampled after.
+// A hidden function doesn't count, since its stacks no longer say whether it's passed through.
 spec fn is_outermost_vanished(comparison: Comparison, chain: [Text]) -> Bool {
-  chain.size > 0
+  chain.last() is some(name)
+    and not comparison.hidden.has(name)
     and before_in(through(comparison.stacks, chain)) > 0
     and not is_sampled(comparison.given, :after, chain)
     and is_sampled(comparison.given, :after, chain[..chain.size - 1])
@@ -117,7 +119,6 @@ fn gather(
     proof still_sampled(comparison, callers + [name])
     if not next.runs(total).after {
       prove frames[..depth] == callers
-      prove is_outermost_vanished(comparison, callers + [name])
       prove every chain: List<Text> {
         if (callers + [name]).is_prefix_of(chain) and is_outermost_vanished(comparison, chain) {
           chain == callers + [name]
@@ -126,6 +127,8 @@ fn gather(
         nothing_is_left_above(comparison, callers + [name], chain)
       }
 
+      if comparison.hidden.has(name) { continue }
+      prove is_outermost_vanished(comparison, callers + [name])
       calls.push(VanishedCall { name, callers: frames[..depth], samples: total.before })
       prove calls[calls.size - 1].chain() == callers + [name]
     } else {

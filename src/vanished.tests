@@ -28,3 +28,18 @@ test "a call hasn't vanished just because the recursion that it's in went furthe
   expect vanished_calls(comparison)
     == [VanishedCall { name: "lookup", callers: ["eval", "apply", "eval"], samples: 5 }]
 }
+
+test "a hidden function isn't listed, though its own samples are gone" {
+  comparison = compare(
+    [
+      ("main;traced", 5, 0),
+      ("main;traced;load", 5, 5),
+      ("main;retry", 5, 0),
+      ("main;traced;cache;retry", 2, 0),
+    ],
+    hidden: ["traced", "retry"],
+  )
+
+  expect vanished_calls(comparison)
+    == [VanishedCall { name: "cache", callers: ["main"], samples: 2 }]
+}
