@@ -21,6 +21,8 @@ awk 'BEGIN {
 { cat before; echo 'module::step_0_0;slow 5000'; } > after
 expect_culprit slow
 expect_culprit slow --unchanged leaf_7
+expect_culprit slow $(seq -f '--hide module::step_%g_0' 0 2000)
+grep -q ' slow  *(top level)$' out
 
 # One caller with 200,000 children, which are merged and then aren't.
 awk 'BEGIN { for (line = 0; line < 200000; line++) print "main;f" line, 1 }' > before
@@ -37,11 +39,14 @@ echo 'main 1' > before
 awk 'BEGIN { for (depth = 0; depth < 500000; depth++) printf "even;odd;"; print "base 1" }' > after
 expect_culprit base
 test "$(grep -c 'class="box' graph.svg)" = 5
+expect_culprit base --hide odd
+test "$(grep -c 'class="box' graph.svg)" = 4
 
 # 100,000 different functions in one stack, which can't be folded.
 awk 'BEGIN { for (depth = 0; depth < 100000; depth++) printf "f%d;", depth; print "top 1" }' > after
 expect_culprit top
 expect_culprit top --work 1:1
+expect_culprit top --hide f7
 
 # 500 samples of an interpreter, whose recursion takes varied paths and so mostly doesn't fold.
 awk 'BEGIN {

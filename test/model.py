@@ -26,20 +26,30 @@ def fold(stack):
     return stack
 
 
+def hide(run, hidden):
+    """A function that's running keeps its samples, so that its caller can't be blamed for them."""
+    return [(tuple(name for name in stack[:-1] if name not in hidden) + stack[-1:], count)
+            for stack, count in run]
+
+
 class Model:
-    def __init__(self, before, after, work=None, unchanged=None):
+    def __init__(self, before, after, work=None, unchanged=None, hidden=()):
+        # The run lengths and the work are those of the profiles as they're written.
+        self.totals = tuple(sum(count for _, count in run) for run in (before, after))
+        self.unchanged = unchanged
+        if unchanged:
+            work = tuple(sum(count for stack, count in run if unchanged in stack)
+                         for run in (before, after))
+
+        self.hidden = hidden
+        before, after = hide(before, hidden), hide(after, hidden)
         self.runs = [[(fold(stack), count) for stack, count in run] for run in (before, after)]
-        self.totals = self.samples(lambda stack: True)
         self.paths = {stack[:depth] for run in self.runs for stack, count in run if count
                       for depth in range(1, len(stack) + 1)}
         # The chains of calls that each run made, including those that folding goes on to drop.
         self.made = [{fold(stack[:depth]) for stack, count in run if count
                       for depth in range(len(stack) + 1)} for run in (before, after)]
 
-        self.unchanged = unchanged
-        if unchanged:
-            work = tuple(sum(count for stack, count in run if unchanged in stack)
-                         for run in (before, after))
         self.stated_work = self.work = work
         self.overall = self.change(self.totals)
         stacks = (self.shares(self.samples(lambda stack: stack == path)) for path in self.paths)
@@ -88,6 +98,7 @@ class Model:
         return (Fraction(a, totals[1]) - Fraction(b, totals[0])) ** 2 <= 9 * variance
 
     def remark(self, paths):
+        paths = [path[:-1] if path and path[-1] in self.hidden else path for path in paths]
         was_made, is_made = (any(path in made for path in paths) for made in self.made)
         return " (vanished)" if not is_made else " (new)" if not was_made else ""
 
@@ -127,7 +138,7 @@ class Model:
     def vanished(self):
         gone = self.paths - self.made[1]
         calls = [(path[-1], self.below(path), path[:-1])
-                 for path in sorted(gone) if path[:-1] not in gone]
+                 for path in sorted(gone) if path[:-1] not in gone and path[-1] not in self.hidden]
         return sorted(calls, key=lambda call: -call[1][0])
 
 
@@ -318,7 +329,7 @@ def check_lists(svg, printed, model, top):
     assert [re.split("  +", line.strip()) for line in printed.splitlines()] == lines
 
 
-def draw_and_check(before, after, min_width, top=99, work=None, unchanged=None):
+def draw_and_check(before, after, min_width, top=99, work=None, unchanged=None, hidden=()):
     for name, run in (("before", before), ("after", after)):
         with open(name, "w") as file:
             file.writelines(f"{';'.join(stack)} {count}\n" for stack, count in run)
@@ -327,10 +338,12 @@ def draw_and_check(before, after, min_width, top=99, work=None, unchanged=None):
         options += ["--work", "{}:{}".format(*work)]
     if unchanged:
         options += ["--unchanged", unchanged]
+    for name in hidden:
+        options += ["--hide", name]
     printed = subprocess.check_output([os.environ["PROGRAM"], "before", "after", *options])
     svg = ElementTree.parse("graph.svg").getroot()
 
-    model = Model(before, after, work, unchanged)
+    model = Model(before, after, work, unchanged, hidden)
     check_boxes(svg, model, min_width, top)
     check_lists(svg, printed.decode(), model, top)
     return svg
@@ -411,10 +424,44 @@ def check_seed_with_work(seed):
     assert blamed <= ({changed} if factor > 3 else set())
 
 
+def wrapped(rng, run):
+    """The same samples, with wrappers below some of their calls."""
+    def wrappers():
+        return rng.choices(["traced", "retry"], k=rng.choice([0, 0, 1, 2]))
+    return [(tuple(each for name in stack for each in [*wrappers(), name]), count)
+            for stack, count in run]
+
+
+def check_seed_with_hiding(seed):
+    rng = random.Random(seed)
+    min_width, top = rng.choice([0, 7, 61, 307]), rng.choice([0, 1, 2, 99])
+    before = random_run(rng)
+    after = random_run(rng) + rng.sample(before, len(before) // 2) + before[:1]
+    unchanged = rng.choice(before[0][0])
+    option = rng.choice([{}, {"work": (2, 3)}, {"unchanged": unchanged}])
+    hidden = rng.choices([name for name in NAMES + ["A", "absent"] if name != unchanged], k=2)
+    draw_and_check(before, after, min_width, top, hidden=hidden, **option)
+    draw_and_check(before, after, min_width, top, hidden=NAMES)
+
+    # Profiles that differ only in passing through hidden wrappers show no change.
+    svg = draw_and_check(wrapped(rng, before), wrapped(rng, before * 3), min_width,
+                         hidden=["traced", "retry"], **option)
+    assert {group.find(SVG + "rect").get("fill") for group in groups(svg, "box")} == {GRAY}
+    assert not groups(svg, "culprit") and not groups(svg, "lost")
+    assert all(group.get("class") == "box" for group in groups(svg, "box"))
+
+    # A hidden function gets slower, and none of its callers is blamed.
+    slow = before[0][0]
+    svg = draw_and_check(before, before + [(slow, 500)], 0, hidden=[slow[-1]])
+    red = [group for group in groups(svg, "box") if group.find(SVG + "rect").get("fill") in REDS]
+    assert {tooltip(group)[0] for group in red + groups(svg, "culprit")} <= {slow[-1]}
+
+
 for seed in range(150):
     try:
         check_seed(seed)
         check_seed_with_work(seed)
+        check_seed_with_hiding(seed)
     except Exception:
         print(f"failed with seed {seed}")
         raise
