@@ -1,12 +1,20 @@
 // SPEC.md's rules speak of the profiles as they're given, where a stack may be on many lines and
-// recursion isn't folded yet. This states their conditions that way, and carries them through
-// folding. Only claims use it.
+// nothing is hidden or folded yet. This states their conditions that way, and carries them through
+// hiding and folding. Only claims use it.
 import ./counts { Side, Work }
+import ./hiding { shortened }
 import ./profiles { Comparison, Stack, after_in, are_steady, before_in, folding_to, is_sampled }
-import ./recursion { fold_of, passes_through }
+import ./recursion { passes_through_its_fold }
 
-spec fn lines_with(lines: [Stack], frames: [Text]) -> List<Stack> {
-  lines.filter(line => line.frames == frames)
+spec fn nothing() -> Set<Text> { Set() }
+
+// Whether two lines have the same stack, apart from passing through the `ignored` functions.
+spec fn are_alike(line: Stack, other: Stack, ignored: Set<Text>) -> Bool {
+  shortened(line.frames, ignored) == shortened(other.frames, ignored)
+}
+
+spec fn lines_like(lines: [Stack], other: Stack, ignored: Set<Text>) -> List<Stack> {
+  lines.filter(line => are_alike(line, other, ignored))
 }
 
 // The change in these lines' samples, in the units of `Work.growth`.
@@ -14,11 +22,16 @@ spec fn growth_in(lines: [Stack], work: Work) -> Int {
   after_in(lines) * work.before - before_in(lines) * work.after
 }
 
-// Whether each stack, as it's written, is the same share of both profiles.
-pub spec fn has_same_proportions(comparison: Comparison) -> Bool {
+spec fn has_same_shares(comparison: Comparison, ignored: Set<Text>) -> Bool {
   every line in comparison.given {
-    growth_in(lines_with(comparison.given, line.frames), comparison.totals.as_work()) == 0
+    growth_in(lines_like(comparison.given, line, ignored), comparison.totals.as_work()) == 0
   }
+}
+
+// Whether each stack is the same share of both profiles, either as it's written or apart from
+// passing through hidden functions.
+pub spec fn has_same_proportions(comparison: Comparison) -> Bool {
+  has_same_shares(comparison, nothing()) or has_same_shares(comparison, comparison.hidden)
 }
 
 // Whether no stack that ends in function `name`, as it's written, grew per unit of work. Those
@@ -26,64 +39,68 @@ pub spec fn has_same_proportions(comparison: Comparison) -> Bool {
 pub spec fn never_rose_itself(comparison: Comparison, name: Text) -> Bool {
   every line in comparison.given {
     if line.frames.last() == name {
-      growth_in(lines_with(comparison.given, line.frames), comparison.requested.work) <= 0
+      growth_in(lines_like(comparison.given, line, nothing()), comparison.requested.work) <= 0
     }
   }
 }
 
 // A run made a call just if a folded stack that begins with it has samples, or folding dropped it.
 pub proof fn sampled_or_dropped(comparison: Comparison, side: Side, chain: List<Text>) {
+  spec hidden = comparison.hidden
   spec is_in_a_stack = any stack in comparison.stacks {
     stack.counts.of_run(side) > 0 and chain.is_prefix_of(stack.frames)
   }
 
-  claim is_sampled(comparison.given, side, chain)
-    == (is_in_a_stack or comparison.dropped.has(side, chain))
+  claim comparison.is_sampled(side, chain) == (is_in_a_stack or comparison.dropped.has(side, chain))
 
   prove every stack in comparison.stacks {
     if stack.counts.of_run(side) > 0 and chain.is_prefix_of(stack.frames) {
-      is_sampled(comparison.given, side, chain)
+      comparison.is_sampled(side, chain)
     }
   } by {
     if stack.counts.of_run(side) > 0 and chain.is_prefix_of(stack.frames) {
-      lines_behind(comparison.given, side, stack.frames)
-      prove every line in comparison.given {
-        passes_through(line.frames, fold_of(line.frames))
-      } by {
-        prove line.frames[..line.frames.size] == line.frames
+      lines_behind(comparison.given, hidden, side, stack.frames)
+      prove every line in comparison.given { line.reaches(hidden, line.folded(hidden)) } by {
+        passes_through_its_fold(shortened(line.frames, hidden))
       }
 
-      prove is_sampled(comparison.given, side, stack.frames)
-      callers_are_sampled(comparison.given, side, stack.frames, chain)
+      prove comparison.is_sampled(side, stack.frames)
+      callers_are_sampled(comparison.given, hidden, side, stack.frames, chain)
     }
   }
 
   // The other way around, a chain that folding kept is in the stack that its line folds to.
   prove every line in comparison.given {
-    if line.counts.of_run(side) > 0 and chain.is_prefix_of(fold_of(line.frames)) { is_in_a_stack }
+    if line.counts.of_run(side) > 0 and chain.is_prefix_of(line.folded(hidden)) { is_in_a_stack }
   } by {
-    lines_behind(comparison.given, side, fold_of(line.frames))
+    lines_behind(comparison.given, hidden, side, line.folded(hidden))
   }
 }
 
 // A folded stack has samples just if one of the lines that fold to it does.
-proof fn lines_behind(lines: [Stack], side: Side, frames: [Text]) {
-  spec folded = folding_to(lines, frames)
+proof fn lines_behind(lines: [Stack], hidden: Set<Text>, side: Side, frames: [Text]) {
+  spec folded = folding_to(lines, hidden, frames)
   claim ((if side is :before { before_in(folded) } else { after_in(folded) }) > 0)
     == any line in lines {
-      line.counts.of_run(side) > 0 and fold_of(line.frames) == frames
+      line.counts.of_run(side) > 0 and line.folded(hidden) == frames
     }
 }
 
-pub proof fn callers_are_sampled(lines: [Stack], side: Side, chain: [Text], callers: [Text]) {
+pub proof fn callers_are_sampled(
+  lines: [Stack],
+  hidden: Set<Text>,
+  side: Side,
+  chain: [Text],
+  callers: [Text],
+) {
   require callers.is_prefix_of(chain)
-  claim if is_sampled(lines, side, chain) { is_sampled(lines, side, callers) }
+  claim if is_sampled(lines, hidden, side, chain) { is_sampled(lines, hidden, side, callers) }
 
   prove every line in lines {
-    if passes_through(line.frames, chain) { passes_through(line.frames, callers) }
+    if line.reaches(hidden, chain) { line.reaches(hidden, callers) }
   } by {
-    if passes_through(line.frames, chain) {
-      recursion.passes_through_callers(line.frames, chain, callers)
+    if line.reaches(hidden, chain) {
+      recursion.passes_through_callers(shortened(line.frames, hidden), chain, callers)
     }
   }
 }
@@ -96,9 +113,10 @@ pub proof fn folding_invents_no_change(comparison: Comparison) {
   }
 
   if has_same_proportions(comparison) {
+    ignored = if has_same_shares(comparison, nothing()) { nothing() } else { comparison.hidden }
     prove every stack in comparison.stacks { lengths.is_steady(stack.counts) } by {
-      lines_add_up(comparison.given, lengths, stack.frames, 1)
-      lines_add_up(comparison.given, lengths, stack.frames, -1)
+      lines_add_up(comparison.given, comparison.hidden, ignored, lengths, stack.frames, 1)
+      lines_add_up(comparison.given, comparison.hidden, ignored, lengths, stack.frames, -1)
     }
   }
 }
@@ -114,7 +132,7 @@ pub proof fn folding_invents_no_rise(comparison: Comparison, name: Text) {
     prove every stack in comparison.stacks {
       if stack.frames.last() == name { not stack.rose(work) }
     } by {
-      lines_add_up(comparison.given, work, stack.frames, 1)
+      lines_add_up(comparison.given, comparison.hidden, nothing(), work, stack.frames, 1)
     }
   }
 }
@@ -124,40 +142,69 @@ spec fn moved(lines: [Stack], work: Work, direction: Int) -> Bool {
 }
 
 // A folded stack can only move in a direction that one of the stacks that fold to it did.
-proof fn lines_add_up(lines: [Stack], work: Work, frames: [Text], direction: Int) {
+proof fn lines_add_up(
+  lines: [Stack],
+  hidden: Set<Text>,
+  ignored: Set<Text>,
+  work: Work,
+  frames: [Text],
+  direction: Int,
+) {
+  require ignored.size == 0 or identical(ignored, hidden)
   require every line in lines {
-    fold_of(line.frames) != frames or not moved(lines_with(lines, line.frames), work, direction)
+    line.folded(hidden) != frames or not moved(lines_like(lines, line, ignored), work, direction)
   }
 
   decreases lines.size
-  claim not moved(folding_to(lines, frames), work, direction)
+  claim not moved(folding_to(lines, hidden, frames), work, direction)
 
   if lines.size == 0 { return }
-  first = lines[0].frames
-  rest = without_stack(lines, first)
+  first = lines[0]
+  rest = lines_unlike(lines, first, ignored)
   prove every line in rest {
-    fold_of(line.frames) != frames or not moved(lines_with(rest, line.frames), work, direction)
+    line.folded(hidden) != frames or not moved(lines_like(rest, line, ignored), work, direction)
   } by {
-    prove lines.has(line) and line.frames != first
-    others_are_kept(lines, first, line.frames)
+    prove lines.has(line) and not are_alike(line, first, ignored)
+    others_are_kept(lines, ignored, first, line)
   }
 
-  lines_add_up(rest, work, frames, direction)
-  one_stack_apart(lines, first, frames)
+  lines_add_up(rest, hidden, ignored, work, frames, direction)
+  one_stack_apart(lines, hidden, ignored, first, frames)
 }
 
-spec fn without_stack(lines: [Stack], frames: [Text]) -> List<Stack> {
-  lines.filter(line => line.frames != frames)
+spec fn lines_unlike(lines: [Stack], other: Stack, ignored: Set<Text>) -> List<Stack> {
+  lines.filter(line => not are_alike(line, other, ignored))
 }
 
-proof fn others_are_kept(lines: [Stack], removed: [Text], other: [Text]) {
-  require removed != other
-  claim identical(lines_with(without_stack(lines, removed), other), lines_with(lines, other))
+proof fn others_are_kept(lines: [Stack], ignored: Set<Text>, removed: Stack, other: Stack) {
+  require not are_alike(other, removed, ignored)
+  claim identical(
+    lines_like(lines_unlike(lines, removed, ignored), other, ignored),
+    lines_like(lines, other, ignored),
+  )
 }
 
-proof fn one_stack_apart(lines: [Stack], removed: [Text], frames: [Text]) {
-  spec rest = folding_to(without_stack(lines, removed), frames)
-  spec apart = if fold_of(removed) == frames { lines_with(lines, removed) } else { List<Stack>() }
-  claim before_in(folding_to(lines, frames)) == before_in(rest) + before_in(apart)
-  claim after_in(folding_to(lines, frames)) == after_in(rest) + after_in(apart)
+proof fn one_stack_apart(
+  lines: [Stack],
+  hidden: Set<Text>,
+  ignored: Set<Text>,
+  removed: Stack,
+  frames: [Text],
+) {
+  require ignored.size == 0 or identical(ignored, hidden)
+
+  spec rest = folding_to(lines_unlike(lines, removed, ignored), hidden, frames)
+  spec apart = if removed.folded(hidden) == frames {
+    lines_like(lines, removed, ignored)
+  } else {
+    List<Stack>()
+  }
+
+  claim before_in(folding_to(lines, hidden, frames)) == before_in(rest) + before_in(apart)
+  claim after_in(folding_to(lines, hidden, frames)) == after_in(rest) + after_in(apart)
+
+  // The lines that are like the removed one all fold to the same stack.
+  prove every line in lines {
+    if are_alike(line, removed, ignored) { line.folded(hidden) == removed.folded(hidden) }
+  }
 }

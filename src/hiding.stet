@@ -4,7 +4,24 @@
 // the caller would be blamed when they grow.
 import ./folded { Frames }
 
+// What `shorten` returns.
+pub spec fn shortened(frames: [Text], hidden: Set<Text>) -> List<Text> {
+  // The samples stay with the function that was running, and no other function is lost or invented.
+  claim result.last() == frames.last()
+  claim every name: Text {
+    if not hidden.has(name) { result.has(name) == frames.has(name) }
+  }
+
+  claim every at in 0..result.size - 1 { not hidden.has(result[at]) }
+  claim if hidden.size == 0 { result == frames }
+
+  running = frames.last() else return []
+  frames[..frames.size - 1].filter(name => not hidden.has(name)) + [running]
+}
+
 pub fn shorten(take frames: Frames, hidden: Set<Text>) -> Frames {
+  claim result == shortened(old frames, hidden)
+
   if hidden.is_empty() { return frames }
 
   var kept: List<Text> = frames

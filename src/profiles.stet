@@ -2,7 +2,7 @@
 import ./chains { Chains }
 import ./counts { Count, Counts, Side, Totals, Work }
 import ./folded { Frames }
-import ./hiding { shorten }
+import ./hiding { shorten, shortened }
 import ./measure { Basis, Measure }
 import ./recursion { fold, fold_of, passes_through }
 
@@ -34,27 +34,35 @@ spec fn inside_after(stacks: [Stack], name: Text) -> Int {
   stacks.sum(stack => if stack.frames.has(name) { stack.counts.after } else { 0 })
 }
 
-pub spec fn folding_to(lines: [Stack], frames: [Text]) -> List<Stack> {
-  lines.filter(line => fold_of(line.frames) == frames)
+// The stack that a line of a profile is drawn as. Hiding comes before folding.
+pub spec fn Stack.folded(self, hidden: Set<Text>) -> List<Text> {
+  fold_of(shortened(@frames, hidden))
+}
+
+// Whether a line makes this chain of calls, once the hidden functions are out of it.
+pub spec fn Stack.reaches(self, hidden: Set<Text>, chain: [Text]) -> Bool {
+  passes_through(shortened(@frames, hidden), chain)
+}
+
+pub spec fn folding_to(lines: [Stack], hidden: Set<Text>, frames: [Text]) -> List<Stack> {
+  lines.filter(line => line.folded(hidden) == frames)
 }
 
 // Whether any sample of this run was taken inside this chain of calls.
-pub spec fn is_sampled(lines: [Stack], side: Side, chain: [Text]) -> Bool {
-  any line in lines {
-    line.counts.of_run(side) > 0 and passes_through(line.frames, chain)
-  }
+pub spec fn is_sampled(lines: [Stack], hidden: Set<Text>, side: Side, chain: [Text]) -> Bool {
+  any line in lines { line.counts.of_run(side) > 0 and line.reaches(hidden, chain) }
 }
 
 // Whether `dropped` has each sampled chain that folding took out, and none that wasn't sampled.
-spec fn were_dropped(dropped: Chains, lines: [Stack]) -> Bool {
+spec fn were_dropped(dropped: Chains, lines: [Stack], hidden: Set<Text>) -> Bool {
   every side: Side {
     every chain: List<Text> {
       if dropped.has(side, chain) {
-        is_sampled(lines, side, chain)
+        is_sampled(lines, hidden, side, chain)
       } else {
         every line in lines {
-          if line.counts.of_run(side) > 0 and passes_through(line.frames, chain) {
-            chain.is_prefix_of(fold_of(line.frames))
+          if line.counts.of_run(side) > 0 and line.reaches(hidden, chain) {
+            chain.is_prefix_of(line.folded(hidden))
           }
         }
       }
@@ -109,18 +117,18 @@ pub type Comparison {
   // No sample is lost or counted twice, and each stack has those of the lines that fold to it.
   claim @totals.before == before_in(@given) and @totals.after == after_in(@given)
   claim every stack in @stacks {
-    stack.counts.before == before_in(folding_to(@given, stack.frames))
-      and stack.counts.after == after_in(folding_to(@given, stack.frames))
+    stack.counts.before == before_in(folding_to(@given, @hidden, stack.frames))
+      and stack.counts.after == after_in(folding_to(@given, @hidden, stack.frames))
   }
-  // Folding never moves a sample to another function.
+  // Neither hiding nor folding moves a sample to another function.
   claim every name: Text {
     own_before(@stacks, name) == own_before(@given, name)
       and own_after(@stacks, name) == own_after(@given, name)
   }
   claim every line in @given {
-    line.counts == Counts {} or any stack in @stacks { stack.frames == fold_of(line.frames) }
+    line.counts == Counts {} or any stack in @stacks { stack.frames == line.folded(@hidden) }
   }
-  claim were_dropped(@dropped, @given)
+  claim were_dropped(@dropped, @given, @hidden)
   claim @requested.totals == @totals
   claim match @requested.basis {
     :shares => @requested.work == @totals.as_work()
@@ -134,6 +142,10 @@ pub type Comparison {
     } else {
       @requested
     }
+
+pub spec fn Comparison.is_sampled(self, side: Side, chain: [Text]) -> Bool {
+  is_sampled(@given, @hidden, side, chain)
+}
 
 pub data TooManySamples {}
 pub data NoSamples { side: Side }
@@ -153,8 +165,8 @@ pub type Tally {
   claim @total.before == before_in(@given) and @total.after == after_in(@given)
   claim every frames: List<Text> {
     counts = @by_stack.get(frames) else Counts {}
-    counts.before == before_in(folding_to(@given, frames))
-      and counts.after == after_in(folding_to(@given, frames))
+    counts.before == before_in(folding_to(@given, @hidden, frames))
+      and counts.after == after_in(folding_to(@given, @hidden, frames))
   }
   claim every name: Text {
     own_before(@given, name) == @by_stack.entry_list()
@@ -164,18 +176,21 @@ pub type Tally {
           .sum(entry => if entry.key.last() == name { entry.value.after } else { 0 })
   }
   claim every name: Text {
-    inside_before(@given, name) == @by_stack.entry_list()
-        .sum(entry => if entry.key.has(name) { entry.value.before } else { 0 })
-      and inside_after(@given, name) == @by_stack.entry_list()
-        .sum(entry => if entry.key.has(name) { entry.value.after } else { 0 })
+    @hidden.has(name)
+      or (inside_before(@given, name)
+          == @by_stack.entry_list()
+            .sum(entry => if entry.key.has(name) { entry.value.before } else { 0 })
+        and inside_after(@given, name)
+          == @by_stack.entry_list()
+            .sum(entry => if entry.key.has(name) { entry.value.after } else { 0 }))
   }
   claim every line in @given {
-    line.counts == Counts {} or @by_stack.has(fold_of(line.frames))
+    line.counts == Counts {} or @by_stack.has(line.folded(@hidden))
   }
-  claim were_dropped(@dropped, @given)
+  claim were_dropped(@dropped, @given, @hidden)
 
 pub fn Tally.new(take hidden: Set<Text> = Set()) -> Tally {
-  claim result.given.size == 0
+  claim result.given.size == 0 and identical(result.hidden, old hidden)
 
   Tally { hidden, by_stack: Map(), total: Counts {}, dropped: Chains(), given: proof_only([]) }
 }
@@ -194,16 +209,22 @@ pub fn Tally.add(edit self, side: Side, take frames: Frames, count: Count) {
   }
 
   claim if succeeds {
-    @given == old @given + [Stack { frames, counts: counts_given }]
+    @given == old @given + [Stack { frames: old frames, counts: counts_given }]
   }
 
-  // The samples go to this stack, once it's folded, in this run, and nowhere else.
+  claim identical(@hidden, old @hidden)
+
+  // The samples go to this stack, once it's shortened and folded, in this run, and nowhere else.
   claim if succeeds {
     every run: Side {
       every stack: List<Text> {
         @samples(run, stack)
           == (old self).samples(run, stack)
-            + if run == side and stack == fold_of(frames) { count } else { 0 }
+            + if run == side and stack == fold_of(shortened(old frames, @hidden)) {
+              count
+            } else {
+              0
+            }
       }
     }
   }
@@ -221,12 +242,16 @@ pub fn Tally.add(edit self, side: Side, take frames: Frames, count: Count) {
   @given = proof_only(@given + [Stack { frames, counts: added }])
   if count == 0 { return }
 
-  shortened = shorten(frames, @hidden)
-  folded = fold(shortened)
-  if folded.size < shortened.size {
-    @dropped.add(side, shortened)
+  shown = shorten(frames, @hidden)
+  folded = fold(shown)
+  prove every name: Text {
+    if not @hidden.has(name) { folded.has(name) == (old frames).has(name) }
+  }
+
+  if folded.size < shown.size {
+    @dropped.add(side, shown)
   } else {
-    proof recursion.nothing_was_dropped(shortened)
+    proof recursion.nothing_was_dropped(shown)
   }
 
   edit counts = @by_stack.get_or_insert(folded, Counts {})
@@ -236,6 +261,7 @@ pub fn Tally.add(edit self, side: Side, take frames: Frames, count: Count) {
 
 // A run with no samples has no proportions, so there's nothing to compare it by.
 pub fn Tally.finish(take self, basis: Basis = :shares) -> Comparison {
+  require if basis is :unchanged(name) { not @hidden.has(name) }
   claim fails
     == (old @total.before == 0
       or old @total.after == 0
@@ -250,7 +276,9 @@ pub fn Tally.finish(take self, basis: Basis = :shares) -> Comparison {
   }
 
   claim if succeeds {
-    result.given == old @given and result.requested.basis == basis
+    result.given == old @given
+      and identical(result.hidden, old @hidden)
+      and result.requested.basis == basis
   }
 
   if @total.before == 0 { fail NoSamples { side: :before } }
@@ -259,6 +287,7 @@ pub fn Tally.finish(take self, basis: Basis = :shares) -> Comparison {
   // The frames are most of the program's memory, so they're moved and not copied.
   spec entries = @by_stack.entry_list()
   spec given = @given
+  spec hidden = @hidden
   var stacks = List<Stack>()
   for (frames, counts) in (take @by_stack).into_list() { stacks.push(Stack { frames, counts }) }
   prove every name: Text {
@@ -269,8 +298,9 @@ pub fn Tally.finish(take self, basis: Basis = :shares) -> Comparison {
   }
 
   prove every name: Text {
-    inside_before(stacks, name) == inside_before(given, name)
-      and inside_after(stacks, name) == inside_after(given, name)
+    hidden.has(name)
+      or (inside_before(stacks, name) == inside_before(given, name)
+        and inside_after(stacks, name) == inside_after(given, name))
   } by {
     same_samples_inside(stacks, entries, name)
   }

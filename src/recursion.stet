@@ -30,6 +30,12 @@ pub spec fn passes_through(frames: [Text], chain: [Text]) -> Bool {
   any depth in 0..=frames.size { fold_of(frames[..depth]) == chain }
 }
 
+pub proof fn passes_through_its_fold(frames: [Text]) {
+  claim passes_through(frames, fold_of(frames))
+
+  prove frames[..frames.size] == frames
+}
+
 pub proof fn passes_through_callers(frames: [Text], chain: [Text], callers: [Text]) {
   require passes_through(frames, chain), callers.is_prefix_of(chain)
   claim passes_through(frames, callers)

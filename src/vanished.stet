@@ -2,8 +2,8 @@
 import ./branches { begin_alike, branches, callee_of, calling }
 import ./chains { Trail }
 import ./counts { Count, Counts }
-import ./given
-import ./profiles { Comparison, Stack, after_in, are_in_order, before_in, is_sampled, total_of }
+import ./given { has_same_proportions }
+import ./profiles { Comparison, Stack, after_in, are_in_order, before_in, total_of }
 
 // `samples` includes all that the call went on to call, which isn't listed again.
 pub data VanishedCall { name: Text, callers: List<Text>, samples: Count }
@@ -21,8 +21,8 @@ spec fn is_outermost_vanished(comparison: Comparison, chain: [Text]) -> Bool {
   chain.last() is some(name)
     and not comparison.hidden.has(name)
     and before_in(through(comparison.stacks, chain)) > 0
-    and not is_sampled(comparison.given, :after, chain)
-    and is_sampled(comparison.given, :after, chain[..chain.size - 1])
+    and not comparison.is_sampled(:after, chain)
+    and comparison.is_sampled(:after, chain[..chain.size - 1])
 }
 
 // Whether each of these calls did vanish, has its exact count, and is there only once.
@@ -46,7 +46,12 @@ pub fn vanished_calls(comparison: Comparison) -> List<VanishedCall> {
   }
 
   // A call that's still being made is never said to have vanished, however its stacks are folded.
-  claim every call in result { not is_sampled(comparison.given, :after, call.chain()) }
+  claim every call in result { not comparison.is_sampled(:after, call.chain()) }
+
+  // Nothing vanishes if the profiles differ only in passing through hidden functions.
+  claim if has_same_proportions(comparison) { result.size == 0 } by {
+    if result.size > 0 { steady_calls_stay(comparison, result[0].chain()) }
+  }
 
   claim every later in 0..result.size {
     every earlier in 0..later { result[earlier].samples >= result[later].samples }
@@ -73,7 +78,7 @@ fn gather(
   proved require are_in_order(stacks) and begin_alike(stacks, depth)
   proved require callers.size == depth and identical(stacks, through(all, callers))
   proved require identical(trail.chains, comparison.dropped)
-  proved require is_sampled(comparison.given, :after, callers)
+  proved require comparison.is_sampled(:after, callers)
   proved require are_vanished(calls, comparison)
   proved require every call in calls { not callers.is_prefix_of(call.chain()) }
   claim are_vanished(calls, comparison)
@@ -160,17 +165,30 @@ proof fn one_call_further(all: [Stack], callers: [Text], name: Text) {
 }
 
 proof fn still_sampled(comparison: Comparison, chain: List<Text>) {
-  claim is_sampled(comparison.given, :after, chain)
+  claim comparison.is_sampled(:after, chain)
     == (after_in(through(comparison.stacks, chain)) > 0 or comparison.dropped.has(:after, chain))
 
   given.sampled_or_dropped(comparison, :after, chain)
 }
 
+proof fn steady_calls_stay(comparison: Comparison, chain: List<Text>) {
+  claim if has_same_proportions(comparison) { not is_outermost_vanished(comparison, chain) }
+
+  given.folding_invents_no_change(comparison)
+  still_sampled(comparison, chain)
+}
+
 proof fn nothing_is_left_above(comparison: Comparison, gone: [Text], chain: [Text]) {
-  require not is_sampled(comparison.given, :after, gone), gone.is_prefix_of(chain)
-  claim chain == gone or not is_sampled(comparison.given, :after, chain[..chain.size - 1])
+  require not comparison.is_sampled(:after, gone), gone.is_prefix_of(chain)
+  claim chain == gone or not comparison.is_sampled(:after, chain[..chain.size - 1])
 
   if chain != gone {
-    given.callers_are_sampled(comparison.given, :after, chain[..chain.size - 1], gone)
+    given.callers_are_sampled(
+      comparison.given,
+      comparison.hidden,
+      :after,
+      chain[..chain.size - 1],
+      gone,
+    )
   }
 }
