@@ -88,7 +88,6 @@ proof fn runs_are_branches(stacks: [Stack], depth: Size) {
   end = runs[0].size
   callee = stacks[0].frames.get(depth)
   rest = stacks[end..]
-  prove if end < stacks.size { comes_before(callee, stacks[end].frames.get(depth)) }
 
   // The callees are sorted, so once the first run has ended, its callee never comes again.
   prove every stack in rest { comes_before(callee, stack.frames.get(depth)) }
@@ -105,7 +104,6 @@ proof fn one_more_branch(first: List<Stack>, rest: [Stack], parts: [List<Stack>]
 
   claim are_branches([first] + parts, first + rest, depth)
 
-  prove calling(rest, depth, callee) == []
   prove every part in parts { comes_before(callee, callee_of(part, depth)) }
 }
 

@@ -64,7 +64,6 @@ pub proof fn sampled_or_dropped(comparison: Comparison, side: Side, chain: List<
         passes_through_its_fold(shortened(line.frames, hidden))
       }
 
-      prove comparison.is_sampled(side, stack.frames)
       callers_are_sampled(comparison.given, hidden, side, stack.frames, chain)
     }
   }
@@ -73,6 +72,7 @@ pub proof fn sampled_or_dropped(comparison: Comparison, side: Side, chain: List<
   prove every line in comparison.given {
     if line.counts.of_run(side) > 0 and chain.is_prefix_of(line.folded(hidden)) { is_in_a_stack }
   } by {
+    // That stack has the line's samples.
     lines_behind(comparison.given, hidden, side, line.folded(hidden))
   }
 }

@@ -32,8 +32,6 @@ pub spec fn passes_through(frames: [Text], chain: [Text]) -> Bool {
 
 pub proof fn passes_through_its_fold(frames: [Text]) {
   claim passes_through(frames, fold_of(frames))
-
-  prove frames[..frames.size] == frames
 }
 
 pub proof fn passes_through_callers(frames: [Text], chain: [Text], callers: [Text]) {
