@@ -59,6 +59,33 @@ overall change among the listed culprits, those past `--top` and the functions t
 If every folded stack is the same share of both runs, an overall change points at the machine and not
 at a function. It's still reported, but nothing is ranked and the boxes show shares.
 
+## Hiding wrappers
+When a release adds a tracing or retry wrapper, all that's under it is drawn twice, once as vanished
+and once as new. `--hide NAME` takes that function out of both profiles, so what it calls rests
+directly on its caller. With `--hide traced`, `main;traced;load;traced;parse` is read as
+`main;load;parse`. It can be repeated, and also makes room in "grew most under":
+
+    tmp/flamediff examples/before.folded examples/after.folded -o tmp/graph.svg --top 3 \
+      --hide serve --hide handle_request --hide template
+
+    8,143 samples before, 22,607 after
+
+    Likely culprits, by growth in their own share (3 of 6)
+    #      change  before   after  function       grew most under
+    1  +15.10 pts      0%  15.10%  regex_compile  main > render > format_price
+    2   +5.85 pts   2.46%   8.31%  malloc         main > render > format_price > regex_compile
+    3   +2.77 pts  11.13%  13.89%  socket_read    main > auth > load_session > db_query
+
+    Vanished calls
+    before  function           was under
+     8.17%  session_cache_get  main > auth
+
+- NAME is a whole name, matched exactly. One that's in neither profile is no error.
+- Hiding comes before recursion is folded, so with `--hide memo`, `walk;memo;walk` is drawn as `walk`.
+- **A hidden function keeps its own samples,** so that its caller isn't blamed for them. `main;traced`
+  stays as it is, and `traced` is ranked if they grow. It's never listed as a vanished call.
+- It works with `--work` and `--unchanged`, but can't hide the function that `--unchanged` names.
+
 ## Reading the picture
 - **Everything is a share of its run,** unless you give the work, so the runs needn't be equally
   long. "+15 pts" means 15 percentage points more of the run. When one function grows, the others'
@@ -73,7 +100,7 @@ at a function. It's still reported, but nothing is ranked and the boxes show sha
   callers.
 
 ## Limits
-- **Depth.** A stack may be 100,000 calls deep after folding. A little past 110,000, the program runs out
+- **Depth.** A stack may be 100,000 calls deep after folding. A little past 115,000, the program runs out
   of stack space, exits with 101 and saves nothing.
 - **Pipes.** `-o` refuses to replace a profile, but a pipe doesn't say where its bytes came from. So
   `cat before | flamediff - after -o before` does replace it.
@@ -84,10 +111,11 @@ at a function. It's still reported, but nothing is ranked and the boxes show sha
   worked out exactly.
 
 ## How sure it is
-The proofs start at the profiles' lines once each is parsed, before any folding or merging. They end
-at the numbers and names that the picture and the lists are written from. In between, these are
-proved for every input. To grow is to take a larger share or, given the work, more samples for each
-unit of it. The exception is when everything changed alike, and then nothing counts as growing.
+The proofs start at the profiles' lines once each is parsed, before any hiding, folding or merging.
+They end at the numbers and names that the picture and the lists are written from. In between, these
+are proved for every input. To grow is to take a larger share or, given the work, more samples for
+each unit of it. The exception is when everything changed alike, and then nothing counts as growing.
+A line's folded stack is what's left after hiding and then folding.
 - **No sample is lost or counted twice.** Each folded stack appears once, in sorted order, with the
   samples of just the lines that fold to it. Every function keeps its own samples.
 - **A box's count is exactly its own samples plus its children's,** in each run, even when tiny
@@ -99,11 +127,14 @@ unit of it. The exception is when everything changed alike, and then nothing cou
 - **A caller is never blamed for what it calls.** A function isn't ranked, and has no red box, unless
   a stack that ends in it, as it's written in the profiles, grew.
 - **Identical proportions show no change.** If every stack, as it's written, is the same share of
-  both profiles, every box is gray and nothing is ranked, whatever the work.
+  both profiles, every box is gray, nothing is ranked and no call is listed as vanished, whatever
+  the work. The same goes for profiles that differ only in passing through hidden functions.
+- **Hiding** takes out just the hidden functions, and never a stack's last call. The run lengths, the
+  work and each function's own samples are still those of the lines as they're written.
 - **Given the work,** a function is never ranked unless its own samples per unit of work grew. Shares
   take the work's place just when every folded stack kept its share and the overall time differs.
 - **The work under `--unchanged`** is the samples of just the lines that have that name, each counted
-  once. The name is refused just when one of the profiles has none.
+  once. A name that isn't hidden is refused just when one of the profiles has none.
 - **The three sums** are the growth of the listed culprits, that of the other culprits, and the change
   in the functions that shrank. Before rounding, they add up to exactly the overall change.
 - **A color** is red just when the box's own samples grew, and steps up at exactly 10%, 30% and 55%.
@@ -114,8 +145,9 @@ unit of it. The exception is when everything changed alike, and then nothing cou
 - **"Grew most under"** leads to a stack in which the culprit was running and grew, and it grew no
   more in any other.
 - **The vanished calls** are exactly the outermost calls in the folded stacks from before that no
-  sample after passes through, even in recursion that's folded away. Each comes once, with all of its
-  folded stacks' samples, largest first. `--top` keeps the first of them.
+  sample after passes through, even in recursion that's folded away, apart from calls of hidden
+  functions. Each comes once, with all of its folded stacks' samples, largest first. `--top` keeps
+  the first of them.
 - **Folding** keeps the function that was running, hides no function, invents no call, leaves no run
   of calls that repeats straight away, and doesn't change a stack that has none.
 - **Nothing is saved** until the check that `-o` isn't a profile has passed and the picture is drawn.
@@ -133,12 +165,13 @@ an exact model (test/model.py):
 - the number in "(6 small calls)", "may be noise", and ties in "grew most under" and among vanished
   calls.
 
-Example tests cover the escaping of names and the exit codes. A script tries links, redirections and
-descriptors, to test that `-o` doesn't replace a profile and that the picture arrives intact. Nothing
-protects a profile that comes through a pipe. A simulation kills a run, cuts its power and fails
-its disk, to test that it leaves either the old picture or the whole new one. Another script tests
-that deep stacks take about as long as the same number of frames in shallow ones, and a third that,
-given the work, no text overlaps or runs off the narrowest picture.
+Example tests cover the escaping of names, the exit codes and the refusal to hide the `--unchanged`
+function. A script tries links, redirections and descriptors, to test that `-o` doesn't replace a
+profile and that the picture arrives intact. Nothing protects a profile that comes through a pipe. A
+simulation kills a run, cuts its power and fails its disk, to test that it leaves either the old
+picture or the whole new one. Another script tests that deep stacks take about as long as the same
+number of frames in shallow ones, and a third that, given the work, no text overlaps or runs off the
+narrowest picture.
 
 Two profiles of a million stacks each, 1 GB in all, take about 20 seconds and 4 GB of memory. If every
 stack has mutual recursion and few begin alike, allow up to three times as much of each. A stack
