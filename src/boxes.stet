@@ -1,5 +1,4 @@
 // The tree of boxes that the graph draws, with the children that are too small to see merged.
-import hint
 import ./branches { begin_alike, branches, callee_of, calling, comes_before }
 import ./chains { Trail }
 import ./counts { Counts, Runs, Totals, Work }
@@ -235,12 +234,13 @@ fn box_of(
       continue
     }
 
-    (next, callee_runs) = follow_call(trail, runs, callee, counts, hidden)
     if is_tiny(counts, measure.totals, min_width) {
       tiny = tiny.plus(counts)
-      tiny_runs = tiny_runs.plus(callee_runs)
+      tiny_runs = tiny_runs.plus(runs_calling(callee, counts, runs, trail, hidden))
       tiny_count += 1
     } else {
+      callee_runs = runs_calling(callee, counts, runs, trail, hidden)
+      next = trail.then(callee)
       children.push(
         box_of(:function(callee), callee_runs, next, group, depth + 1, measure, hidden, min_width)
       )
@@ -269,19 +269,15 @@ fn box_of(
   FlameBox { label, runs, own, total, children }
 }
 
-// Returns the trail on to `callee`, and the runs that called it. A hidden function may be passed
-// through in any run that its caller is in.
-fn follow_call(
-  trail: Trail,
-  caller_runs: Runs,
+// The runs that made this call. A hidden function may be passed through wherever its caller ran.
+fn runs_calling(
   callee: Text,
   counts: Counts,
+  caller_runs: Runs,
+  trail: Trail,
   hidden: Set<Text>,
-) -> (Trail, Runs) {
-  // Inlined, the lookups take stack space at each level of `box_of`, and so limit a stack's depth.
-  hint.no_inline()
-  next = trail.then(callee)
-  (next, if hidden.has(callee) { caller_runs } else { next.runs(counts) })
+) -> Runs {
+  if hidden.has(callee) { caller_runs } else { trail.then(callee).runs(counts) }
 }
 
 proof fn changes_add_up(stacks: [Stack], work: Work) {

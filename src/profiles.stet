@@ -96,8 +96,8 @@ pub spec fn all_changed_alike(stacks: [Stack], totals: Totals, work: Work) -> Bo
 }
 
 // `given` has the lines of both profiles as they were read, unfolded and unmerged, so that claims
-// can start from those. It isn't kept at run time. The `hidden` functions were taken out of them
-// first, and `dropped` has the chains of calls that folding then took out.
+// can start from those. It isn't kept at run time. `stacks` are what's left once the `hidden`
+// functions are out of them, and `dropped` has the chains of calls that folding then took out.
 //
 // The boxes and the lists go by `measure`. That's the `requested` one, unless everything changed
 // alike, which points at the machine and not at a function. Then they go by shares.
