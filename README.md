@@ -111,11 +111,13 @@ directly on its caller. With `--hide traced`, `main;traced;load;traced;parse` is
   worked out exactly.
 
 ## How sure it is
-The proofs start at the profiles' lines once each is parsed, before any hiding, folding or merging.
-They end at the numbers and names that the picture and the lists are written from. In between, these
-are proved for every input. To grow is to take a larger share or, given the work, more samples for
-each unit of it. The exception is when everything changed alike, and then nothing counts as growing.
-A line's folded stack is what's left after hiding and then folding.
+The rules below are proved for every input, from the profiles' parsed lines to the counts and names
+that the picture and the lists are written from. Reading the files and writing the results are only
+tested.
+
+A line's *folded stack* is what's left after hiding and then folding. To *grow* is to take a larger
+share or, given the work, more samples for each unit of it. When everything changed alike, nothing
+counts as growing.
 - **No sample is lost or counted twice.** Each folded stack appears once, in sorted order, with the
   samples of just the lines that fold to it. Every function keeps its own samples.
 - **A box's count is exactly its own samples plus its children's,** in each run, even when tiny
@@ -128,32 +130,36 @@ A line's folded stack is what's left after hiding and then folding.
   a stack that ends in it, as it's written in the profiles, grew.
 - **Identical proportions show no change.** If every stack, as it's written, is the same share of
   both profiles, every box is gray, nothing is ranked and no call is listed as vanished, whatever
-  the work. The same goes for profiles that differ only in passing through hidden functions.
+  the work. The same goes for profiles that differ only in passing through hidden functions. But a
+  hidden function's own samples still count, so a new wrapper that has some does show a change.
 - **Hiding** takes out just the hidden functions, and never a stack's last call. The run lengths, the
   work and each function's own samples are still those of the lines as they're written.
-- **Given the work,** a function is never ranked unless its own samples per unit of work grew. Shares
-  take the work's place just when every folded stack kept its share and the overall time differs.
+- **Given the work,** a function is never ranked unless its own samples per unit of work grew.
+  Everything "changed alike" just when every folded stack kept its share, yet the same work takes a
+  different time.
 - **The work under `--unchanged`** is the samples of just the lines that have that name, each counted
   once. A name that isn't hidden is refused just when one of the profiles has none.
 - **The three sums** are the growth of the listed culprits, that of the other culprits, and the change
   in the functions that shrank. Before rounding, they add up to exactly the overall change.
-- **A color** is red just when the box's own samples grew, and steps up at exactly 10%, 30% and 55%.
+- **A color** is red just when the box's own samples grew. It gets stronger when their change reaches
+  exactly 10%, 30% and 55% of the whole box, in the run where that's larger.
 - **The ranking** has just the functions whose own samples grew, each once, with their exact counts.
   The largest growth comes first, and ties go by name. `--top` keeps the first of them, and the
-  report has the full count. The rank that's chosen for a box is its function's place in that list,
-  and only a box where it grew gets one.
+  rest are still counted. A box gets its function's rank only if the function grew there.
 - **"Grew most under"** leads to a stack in which the culprit was running and grew, and it grew no
   more in any other.
-- **The vanished calls** are exactly the outermost calls in the folded stacks from before that no
-  sample after passes through, even in recursion that's folded away, apart from calls of hidden
-  functions. Each comes once, with all of its folded stacks' samples, largest first. `--top` keeps
-  the first of them.
-- **Folding** keeps the function that was running, hides no function, invents no call, leaves no run
+- **The vanished calls** are just those in the folded stacks from before that no sample after passes
+  through, even in recursion that's folded away. Only the outermost are listed, and never a hidden
+  function. Each comes once, with all of its samples, largest first, and `--top` keeps the first of
+  them. A call goes by its whole chain of callers, so a function that's still running can be listed:
+  `eval;leaf` vanishes if it becomes `eval;call;eval;leaf`.
+- **Folding** keeps the function that was running, loses no function, invents no call, leaves no run
   of calls that repeats straight away, and doesn't change a stack that has none.
-- **Nothing is saved** until the check that `-o` isn't a profile has passed and the picture is drawn.
+- **Nothing is saved** until the picture is drawn and the check that `-o` isn't a profile has passed.
+  That check itself is only tested.
 
-The proofs are about runs that finish. They don't rule out an overflow or an index that's out of
-range, which is checked at run time and would stop the program.
+The proofs are about runs that finish. They don't rule out an overflow, an index that's out of range
+or a stack that's too deep, each of which is checked at run time and would stop the program.
 
 These are only tested, mostly by reading the SVG and the printed lists back and comparing them with
 an exact model (test/model.py):
