@@ -1,10 +1,7 @@
 # Notes
 
 ## Open questions
-- **Should a hidden function's own samples go to its caller?** They don't, which departs from the
-  ticket for `--hide`. Reading `main;traced 50` as `main 50` would blame `main` when `traced` gets
-  slower, against rule 3, and `traced 50` would have no function left. So a stack always keeps its
-  last call, and a hidden function that has samples of its own has a box for them, and can be ranked.
+None.
 
 ## Rules that always hold
 Growth is in a function's share of its run or, with `--work` or `--unchanged`, in its samples per
