@@ -494,3 +494,40 @@ test "the picture is the one for profiles that never had the wrapper" with scena
     expect run_command("before wrapped --hide {name}") == run_command("before after")
   })
 }
+
+test "a comment that ends in a number has no samples" with scenarios {
+  with_tool(
+    () => expect_summary(
+      "# duration: 1000\nmain;a 50\nmain;b 50\n",
+      "main;a 50\nmain;b 50\n",
+      "",
+      "100 samples before, 100 after\n\nNo function's own share grew\n",
+    )
+  )
+}
+
+test "a comment may be on any line, and any other # is part of a name" with scenarios {
+  with_tool(
+    () => expect_summary(
+      "# host web1\n#<Class:App>;run 100\n#\nmain;# odd 300\n",
+      "#<Class:App>;run 200\r\n  #\tmain;old 900\r\nmain;# odd 200\r\n# end",
+      "",
+      """
+        400 samples before, 400 after
+
+        Likely culprits, by growth in their own share
+        #      change  before   after  function  grew most under
+        1  +25.00 pts  25.00%  50.00%  run       #<Class:App>
+
+        """,
+    )
+  )
+}
+
+test "comments count in a message's line number" with scenarios {
+  with_tool(() => {
+    write_file("before", "# duration: 1000\n# rate: 99\nmain;a\n")
+    expect run_command("before after -o graph.svg")
+      == refusal(1, "before:3: expected a stack, a space and a count, as in `main;parse;lex 12`")
+  })
+}
