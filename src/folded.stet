@@ -43,6 +43,11 @@ test "samples with no name are kept" {
   expect parse_line(" 3") == Line { frames: ["[unknown]"], count: 3 }
 }
 
+test "a line keeps its samples unless its first word is just #" {
+  stack = each("#a", "##", "#;a", "#<Class:App>;run", "#\u{a0}a", "a #", "a;# b", ";#")
+  expect parse_line("{each("", " ")}{stack} 5")?.count == 5
+}
+
 test "a line needs a whole count" {
   expect parse_line(each("main;lex", "12", "main ")) fails :no_count
   expect parse_line("main {each("-1", "+1", "1.5", "x", "9223372036854775808")}") fails :bad_count

@@ -531,3 +531,38 @@ test "comments count in a message's line number" with scenarios {
       == refusal(1, "before:3: expected a stack, a space and a count, as in `main;parse;lex 12`")
   })
 }
+
+// What follows the # is any text, and may end in what looks like a count.
+data Comment { place: u8, is_indented: Bool, has_tab: Bool, words: Text?, count: u16? }
+
+fn Comment.line(self) -> Text {
+  gap = if @has_tab { "\t" } else { " " }
+  var line = if @is_indented { "{gap}#" } else { "#" }
+  if @words is some(words) { line.add("{gap}{words.replace("\n", " ")}") }
+  if @count is some(count) { line.add("{gap}{count}") }
+  line
+}
+
+fn with_comments(profile: Str, comments: [Comment], line_ending: Str) -> Text {
+  var lines: List<Text> = profile.lines().map(line => "{line}")
+  for comment in comments {
+    lines.insert(Int(comment.place) % (lines.size + 1), comment.line())
+  }
+
+  lines.join(line_ending)
+}
+
+test "comments change neither the picture nor the lists" (
+  in_before: List<Comment>,
+  in_after: List<Comment>,
+  has_cr: Bool,
+) with scenarios {
+  line_ending = if has_cr { "\r\n" } else { "\n" }
+  with_tool(() => {
+    plain = run_command("before after -o plain.svg")
+    write_file("before", with_comments(before, in_before, line_ending))
+    write_file("after", with_comments(after, in_after, line_ending))
+    expect plain.exit_code == 0 and run_command("before after -o commented.svg") == plain
+    expect read_file("commented.svg") == read_file("plain.svg")
+  })
+}
