@@ -23,10 +23,11 @@ unit of work. With `--hide`, the calls in rules 7 and 8 are those of the functio
 11. Two profiles that differ only in passing through a hidden function show no change, and no
     vanished call.
 12. The run lengths, the work and each function's own samples are the same with `--hide` as without.
+13. Adding or removing comments changes neither the picture nor the lists.
 
 ## Other rules
 - A line's count is its last word, so names may have spaces. Space around a name is dropped, and
-  blank lines are skipped. There are no comment lines.
+  blank lines are skipped. Blank lines and comments count in a message's line number.
 - An empty name becomes `[unknown]`, and bytes that aren't UTF-8 become U+FFFD.
 - Lines with the same stack add up. A profile's counts have to add up to between 1 and 2^63 - 1.
 - Only a run of calls that repeats straight away is folded, so `next;auth;next;handler` is kept.

@@ -21,9 +21,10 @@ That saves the picture, and prints its ranking. Without `-o`, it prints the SVG.
      8.17%  session_cache_get  main > serve > handle_request > auth
 
 A profile has one folded stack on each line, such as `main;parse;lex 12`: the calls from the
-outermost to the innermost, and then a whole number of samples. Either profile can be `-`, for
-standard input. `--help` lists the options. The exit code is 1 for a bad profile, 2 for a bad command
-line or a file that can't be read, and 3 if the output can't be written.
+outermost to the innermost, and then a whole number of samples. A line whose first word is just `#`
+is a comment, and any other `#` is part of a name. Either profile can be `-`, for standard input.
+`--help` lists the options. The exit code is 1 for a bad profile, 2 for a bad command line or a file
+that can't be read, and 3 if the output can't be written.
 
 ## Comparing the time for the same work
 Shares can mislead. A large regression hides a smaller one, and when a function gets faster, its
@@ -171,6 +172,7 @@ an exact model (test/model.py):
 - the number in "(6 small calls)", "may be noise", and ties in "grew most under" and among vanished
   calls.
 
+Generated comments test that they change neither the picture nor the lists.
 Example tests cover the escaping of names, the exit codes and the refusal to hide the `--unchanged`
 function. A script tries links, redirections and descriptors, to test that `-o` doesn't replace a
 profile and that the picture arrives intact. Nothing protects a profile that comes through a pipe. A

@@ -15,15 +15,20 @@ const unnamed = "[unknown]"
 
 const blanks = ascii_set(" \t")
 
-// Returns none for a blank line.
+// Returns none for a blank line or a comment.
 pub fn parse_line(line: Str) -> Line? {
-  if line.is_blank() { return none }
+  if line.is_blank() or is_comment(line) { return none }
 
   // A name may have spaces in it, as C++ signatures do, so the count is the last word.
   text = line.trim_end()
   gap = text.bytes.find_last_where(byte => blanks.has(byte)) else fail BadLine.no_count
   count = text[gap + 1..].parse_digits(10) else fail BadLine.bad_count
   Line { frames: text[..gap].split(';').map(frame => frame_name(frame)), count }
+}
+
+// The # has to be a word by itself, since a name may begin with one, as #<Class:App> does.
+fn is_comment(line: Str) -> Bool {
+  line.trim_start().starts_with("#") and line.words().first() == "#"
 }
 
 fn frame_name(frame: Str) -> Text {
