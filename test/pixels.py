@@ -1,0 +1,86 @@
+#!/usr/bin/env python3
+"""Looks at the picture in Chromium, to check that boxes can be seen however thin they are."""
+import os
+import shutil
+import struct
+import subprocess
+import xml.etree.ElementTree as ElementTree
+import zlib
+
+SVG = "{http://www.w3.org/2000/svg}"
+WIDTH, HEIGHT, ROW_HEIGHT = 1200, 200, 20
+GRAY, RED = "#e4e2de", "#c92f24"
+
+BROWSER = shutil.which("chromium") or shutil.which("chromium-browser")
+if not BROWSER:
+    with open(os.environ["SKIP_FILE"], "w") as file:
+        file.write("Chromium isn't installed")
+    exit()
+
+
+def read_png(path):
+    """Returns the rows of a screenshot, with a red, a green and a blue byte for each pixel."""
+    with open(path, "rb") as file:
+        png = file.read()
+    assert struct.unpack(">IIBB", png[16:26]) == (WIDTH, HEIGHT, 8, 2)
+    at, packed = 8, b""
+    while at < len(png):
+        size, kind = struct.unpack(">I4s", png[at:at + 8])
+        packed += png[at + 8:at + 8 + size] if kind == b"IDAT" else b""
+        at += size + 12
+
+    data, stride = zlib.decompress(packed), 3 * WIDTH + 1
+    rows = [bytes(3 * WIDTH)]
+    for start in range(0, len(data), stride):
+        method, row, above = data[start], bytearray(data[start + 1:start + stride]), rows[-1]
+        for at, up in enumerate(above):
+            left, corner = (row[at - 3], above[at - 3]) if at >= 3 else (0, 0)
+            guess = (0, left, up, (left + up) // 2)[method] if method < 4 else min(
+                left, up, corner, key=lambda near: abs(left + up - corner - near))
+            row[at] = (row[at] + guess) % 256
+        rows.append(row)
+    return rows[1:]
+
+
+def channels(color):
+    return list(bytes.fromhex(color[1:]))
+
+
+class View:
+    """The top of the picture for these lines, with no boxes merged."""
+
+    def __init__(self, before, after):
+        for name, lines in (("before", before), ("after", after)):
+            with open(name, "w") as file:
+                file.writelines(f"{line}\n" for line in lines)
+        command = [os.environ["PROGRAM"], "before", "after", "--min-width", "0", "-o", "graph.svg"]
+        subprocess.run(command, stdout=subprocess.DEVNULL, check=True)
+        subprocess.run([BROWSER, "--headless", "--no-sandbox", "--disable-gpu", "--hide-scrollbars",
+                        f"--user-data-dir={os.path.abspath('browser')}",
+                        f"--window-size={WIDTH},{HEIGHT}", "--screenshot=graph.png", "graph.svg"],
+                       capture_output=True, check=True, timeout=300)
+        self.rows = read_png("graph.png")
+        groups = ElementTree.parse("graph.svg").iter(SVG + "g")
+        self.boxes = [group for group in groups if "box" in group.get("class").split()]
+        self.bottom = max(int(box.find(SVG + "rect").get("y")) for box in self.boxes)
+
+    def color(self, row, left, right):
+        """The average from `left` to `right` in a row of boxes, just above where labels go."""
+        top = self.bottom - row * ROW_HEIGHT
+        line = self.rows[top + 2]
+        return [sum(line[3 * left + at:3 * right:3]) / (right - left) for at in range(3)]
+
+
+def check_spread_regression(callers, samples):
+    """The graph's right quarter is a gray row with a red row on it, in every column of pixels."""
+    before = ["main;idle 3000"]
+    view = View(before, before + [f"main;page{at};malloc {samples}" for at in range(1, callers + 1)])
+    for row, fill in ((2, GRAY), (3, RED)):
+        for x in range(891, 1179):
+            seen = view.color(row, x, x + 1)
+            for channel, wanted in zip(seen, channels(fill)):
+                assert abs(channel - wanted) <= 0.1 * (255 - wanted), (callers, row, x, seen)
+
+
+check_spread_regression(3000, 1)
+check_spread_regression(300, 10)
