@@ -1,6 +1,8 @@
 #!/usr/bin/env python3
 """Looks at the picture in Chromium, to check that boxes can be seen however thin they are."""
 import os
+import random
+import re
 import shutil
 import struct
 import subprocess
@@ -82,5 +84,55 @@ def check_spread_regression(callers, samples):
                 assert abs(channel - wanted) <= 0.1 * (255 - wanted), (callers, row, x, seen)
 
 
+def crowd(callers, idle, mix):
+    """Each caller has one callee, or its own samples, with the counts before and after of one of
+    `mix`. The more samples are `idle`, the thinner they are."""
+    rng = random.Random(callers)
+    before, after = [f"main;idle {idle}"], [f"main;idle {idle}"]
+    for at in range(callers):
+        for callee, was, now in rng.choice(mix):
+            before.append(f"main;page{at}{callee} {was}")
+            after.append(f"main;page{at}{callee} {now}")
+    return View(before, after)
+
+
+def hover_counts(box):
+    total = box.find(SVG + "title").text.split("\n")[1]
+    return [int(count) for count in re.findall(r"(\d+) \(", total.replace(",", ""))]
+
+
+def check_ink(view):
+    """Each stretch of a row is about as far from white as its boxes' colors and widths make it."""
+    stretch = 20
+    totals, inks = hover_counts(view.boxes[0]), {}
+    for box in view.boxes:
+        rect = box.find(SVG + "rect")
+        row, left = (view.bottom - int(rect.get("y"))) // ROW_HEIGHT, float(rect.get("x"))
+        right = left + sum(count / total for count, total in zip(hover_counts(box), totals)) * 580
+        for start in range(int(left) // stretch * stretch, int(right) + 1, stretch):
+            part = (min(right, start + stretch) - max(left, start)) / stretch
+            ink = inks.setdefault((row, start), [0, 0, 0])
+            for at, channel in enumerate(channels(rect.get("fill"))):
+                ink[at] += part * (255 - channel)
+
+    for (row, start), ink in inks.items():
+        seen = [255 - channel for channel in view.color(row, start, start + stretch)]
+        for has, wanted in zip(seen, ink):
+            assert 0.7 * wanted - 5 <= has <= 2 * wanted + 5, (len(view.boxes), row, start, seen, ink)
+
+
 check_spread_regression(3000, 1)
 check_spread_regression(300, 10)
+
+# From boxes that are a few pixels wide to those whose width is written as 0.00.
+GREW, SHRANK, OWN = [(";malloc", 0, 10)], [(";cache", 9, 1)], [("", 5, 5)]
+for callers, idle in ((60, 1100), (100, 1500), (200, 3000), (290, 4350), (2000, 30_000),
+                      (15_000, 1_400_000)):
+    for mix in ([GREW], [GREW, SHRANK, OWN], [GREW] + 9 * [OWN]):
+        check_ink(crowd(callers, idle, mix))
+
+# Vanished calls aren't blank either, nor do they cover up the new calls between them.
+for callers, idle in ((2000, 30_000), (15_000, 1_400_000)):
+    assert max(crowd(callers, idle, [[(";old", 10, 0)]]).color(3, 1150, 1170)) < 230
+    red, _, blue = crowd(callers, idle, [[(";old", 10, 0), (";new", 0, 10)]]).color(3, 1150, 1170)
+    assert red - blue > 40, (callers, red, blue)
