@@ -37,6 +37,9 @@ unit of work. With `--hide`, the calls in rules 7 and 8 are those of the functio
   `--min-width` isn't tiny.
 - A color's strength is the change in own share, or own time, as a part of the whole box in the run
   where the box is larger by that measure. It steps up on reaching 10%, 30% and 55%.
+- A box that's under 4 pixels wide has no white outline. Those under a pixel are also blended, so a
+  column of pixels has their average color, as strongly as they fill it, at any zoom. Vanished boxes
+  keep their dashed outline, and those under 0.005 pixels are blended in its color.
 - A function that only moves to a new caller isn't ranked, but its box there may be red.
 - Culprits that tie go by name. A culprit's rank is written on the boxes where it grew, if it fits.
   If it grew equally in several stacks, "grew most under" takes the first by name.

@@ -96,7 +96,8 @@ directly on its caller. With `--hide traced`, `main;traced;load;traced;parse` is
   grew, blue shrank and gray is the same. A hatched box has vanished.
 - **Recursion is folded:** `a;a;a` is drawn as `a`, and `a;b;a;b;c` as `a;b;c`.
 - **Children narrower than `--min-width`** become one box, such as "(6 small calls)". Its color is
-  the change in all that it holds. Merging doesn't affect the lists below the graph.
+  the change in all that it holds. Merging doesn't affect the lists below the graph. With
+  `--min-width 0`, boxes that share a pixel give it their average color.
 - **Culprits** are ranked by the growth in their own share or time, added up over all of their
   callers.
 
@@ -179,7 +180,8 @@ profile and that the picture arrives intact. Nothing protects a profile that com
 simulation kills a run, cuts its power and fails its disk, to test that it leaves either the old
 picture or the whole new one. Another script tests that deep stacks take about as long as the same
 number of frames in shallow ones, and a third that, given the work, no text overlaps or runs off the
-narrowest picture.
+narrowest picture. A fourth looks at the picture in Chromium, if that's installed, to test that thin
+boxes show their colors.
 
 Two profiles of a million stacks each, 1 GB in all, take about 20 seconds and 4 GB of memory. If every
 stack has mutual recursion and few begin alike, allow up to three times as much of each. A stack

@@ -1,14 +1,22 @@
 // Lays out the boxes, and draws them.
 import markup
+import ./blend { Blend }
 import ./boxes { FlameBox }
 import ./counts { Counts, Work }
 import ./drawing { fit, margin, pixels }
 import ./measure { Measure }
-import ./shades
+import ./shades { Shade }
 import ./wording
 
 const row_height = 20
 const label_padding = 4.0
+
+// A white outline would cover over a fifth of a box that's narrower than this. There it's made
+// clear, and not left out, so that the box is still easy to hover over.
+const min_outlined_width = 4.0
+
+// The color of a vanished box's outline in the style sheet.
+const vanished_color = "#8f9bb3"
 
 // `left` is all of the samples to the box's left. Its edges come from those exact counts, so
 // rounding can't build up along a row, or push a child past the edge of its caller.
@@ -98,18 +106,41 @@ pub fn Graph.height(self) -> Int { @rows * row_height }
 
 // `ranks` has each listed culprit's place in the ranking.
 pub fn Graph.draw(self, top: Int, ranks: Map<Text, Int>) -> List<Html> {
-  @boxes.map(placed => @draw_box(placed, top, ranks))
+  var lines = List<Html>(), blend = Blend()
+  for placed in @boxes {
+    box = placed.box
+    x = F64(margin) + @measure.totals.width(placed.left) * F64(@width)
+    y = top + @height() - (placed.row + 1) * row_height
+    width = @measure.totals.width(box.total) * F64(@width)
+    shade = shades.shade_of(box, @measure.work)
+    lines.push(@draw_box(box, x, y, width, shade, ranks))
+    if blended_color(box, width, shade) is some(color) { blend.add(x, y, width, color) }
+  }
+
+  lines.append(blend.draw(row_height))
+  lines
 }
 
-fn Graph.draw_box(self, placed: Placed, top: Int, ranks: Map<Text, Int>) -> Html {
-  box = placed.box
-  x = F64(margin) + @measure.totals.width(placed.left) * F64(@width)
-  y = top + @height() - (placed.row + 1) * row_height
-  width = @measure.totals.width(box.total) * F64(@width)
-  shade = shades.shade_of(box, @measure.work)
+// The color that a box adds to the blend, if it's too thin to show by itself. A vanished box has a
+// dark outline, which shows unless it's given no width at all.
+fn blended_color(box: FlameBox, width: F64, shade: Shade) -> Str? {
+  if width >= 1.0 { return none }
+  if box.runs.after { return shade.fill }
+  if pixels(width) == pixels(0.0) { vanished_color } else { none }
+}
 
+fn Graph.draw_box(
+  self,
+  box: FlameBox,
+  x: F64,
+  y: Int,
+  width: F64,
+  shade: Shade,
+  ranks: Map<Text, Int>,
+) -> Html {
   // The style sheet draws a vanished box hatched, in place of its shade.
   class = if box.runs.after { "box" } else { "box vanished" }
+  rect_class: Str? = if box.runs.after and width < min_outlined_width { "thin" } else { none }
 
   text = label_text(name_of(box), rank_of(box, @measure.work, ranks), width - label_padding - 1.0)
   label: Html = if text.is_empty() {
@@ -120,7 +151,7 @@ fn Graph.draw_box(self, placed: Placed, top: Int, ranks: Map<Text, Int>) -> Html
 
   """
     <g class="{class}"><title>{tooltip(box, @measure)}</title>
-    <rect x="{pixels(x)}" y="{y}" width="{pixels(width)}" height="{row_height}" rx="2" fill="{shade.fill}"/>{label}</g>
+    <rect x="{pixels(x)}" y="{y}" width="{pixels(width)}" height="{row_height}" rx="2" fill="{shade.fill}" class="{rect_class}"/>{label}</g>
 
     """
 }

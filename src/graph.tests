@@ -81,3 +81,11 @@ test "if everything changed alike, the boxes are as they are without the work" {
 }
 
 expect label_text("sort", 12, 20.0) == ""
+
+test "a thin box has no white outline, and one that's under a pixel is blended" {
+  all = drawn([("a", 8, 8), ("b", 7, 7), ("c", 1, 1), ("d", 2, 0), ("e", 1982, 1984)])
+  expect not box_named(all, each("a", "d (vanished)")).contains("thin")
+  expect box_named(all, each("b", "c")).contains(`class="thin"`)
+  [blend] = all.filter(line => line.contains("blend")) else panic("expected one column")
+  expect blend.contains(`d="M27 0h1v20h-1z" fill="#e4e2de" opacity="0.50"`)
+}

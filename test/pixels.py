@@ -35,6 +35,9 @@ def read_png(path):
     rows = [bytes(3 * WIDTH)]
     for start in range(0, len(data), stride):
         method, row, above = data[start], bytearray(data[start + 1:start + stride]), rows[-1]
+        if method in (2, 4) and not any(row):  # Most rows are the same as the one above.
+            rows.append(above)
+            continue
         for at, up in enumerate(above):
             left, corner = (row[at - 3], above[at - 3]) if at >= 3 else (0, 0)
             guess = (0, left, up, (left + up) // 2)[method] if method < 4 else min(
@@ -57,9 +60,12 @@ class View:
                 file.writelines(f"{line}\n" for line in lines)
         command = [os.environ["PROGRAM"], "before", "after", "--min-width", "0", "-o", "graph.svg"]
         subprocess.run(command, stdout=subprocess.DEVNULL, check=True)
+        # Hover text isn't painted, and Chromium takes time in the square of how much there is.
+        with open("graph.svg") as whole, open("bare.svg", "w") as bare:
+            bare.write(re.sub("<title>[^<]*</title>", "", whole.read()))
         subprocess.run([BROWSER, "--headless", "--no-sandbox", "--disable-gpu", "--hide-scrollbars",
                         f"--user-data-dir={os.path.abspath('browser')}",
-                        f"--window-size={WIDTH},{HEIGHT}", "--screenshot=graph.png", "graph.svg"],
+                        f"--window-size={WIDTH},{HEIGHT}", "--screenshot=graph.png", "bare.svg"],
                        capture_output=True, check=True, timeout=300)
         self.rows = read_png("graph.png")
         groups = ElementTree.parse("graph.svg").iter(SVG + "g")
