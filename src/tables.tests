@@ -19,6 +19,11 @@ test "a long name doesn't push out the warning about noise" {
   expect has_all(lines[2], ["x…<", "> (may be noise)<"])
 }
 
+test "nor does a vanished call's" {
+  lines = drawn([("x".repeat(99), 1, 0), ("y", 10, 9)])
+  expect has_all(lines[5], [`class="lost"`, "x…<", "> (may be noise)<"])
+}
+
 test "with no change there's only a line that says so" {
   [line] = drawn([("a", 1, 2)]) else panic("expected one line")
   expect line.contains("own share grew")
