@@ -322,6 +322,7 @@ def check_lists(svg, printed, model, top):
     if drawn:
         lines.append(["before", "function", "was under"])
     for group, (name, counts, callers) in zip(drawn, vanished):
+        name += " (may be noise)" * model.may_be_noise(counts)
         cells = texts(group)
         check_drawn_row(cells, check_hover(group, model, counts), name, callers)
         lines.append([cells[1], name, chain(callers)])
