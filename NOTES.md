@@ -47,6 +47,8 @@ unit of work. With `--hide`, the calls in rules 7 and 8 are those of the functio
   count to be a number of samples, and doesn't change its rank. With b and a for its own samples,
   the test under `--work B:A` is (aB − bA)² ≤ 9(a + b)AB. Under `--unchanged` it's the usual test of
   two shares, with b + B and a + A as the totals.
+- A vanished call is marked by the same test, with b for its samples in the list, which include its
+  callees', and with a = 0. That changes neither the list's order and count nor the hatching.
 - A call in the graph has vanished if no stack after the slowdown has a beginning that folds to its
   chain of callers and itself. So `a;b;a;b` keeps `a;b;a` from vanishing, though it adds no samples
   to that box. "(new)" is the same the other way around. A merged box is marked only if all of its

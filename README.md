@@ -100,6 +100,7 @@ directly on its caller. With `--hide traced`, `main;traced;load;traced;parse` is
   `--min-width 0`, boxes that share a pixel give it their average color.
 - **Culprits** are ranked by the growth in their own share or time, added up over all of their
   callers.
+- **"(may be noise)"** after a culprit or a vanished call means that sampling alone could explain it.
 
 ## Limits
 - **Depth.** A stack may be 100,000 calls deep after folding. At about 119,000, the program runs out

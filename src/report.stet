@@ -10,11 +10,6 @@ import ./wording
 // `callers` leads to the place where the culprit grew most.
 pub data Finding { culprit: Culprit, callers: List<Text>, may_be_noise: Bool }
 
-// What goes after the culprit's name.
-pub fn Finding.remark(self) -> Str {
-  if @may_be_noise { " (may be noise)" } else { "" }
-}
-
 // The counts include those that were left off the lists. The measures are the Comparison's.
 pub type Report {
   pub readonly requested: Measure,
@@ -204,7 +199,7 @@ fn Report.culprits_table(self) -> Text {
       wording.change(@measure.change_in(culprit.own)),
       wording.percent(@measure.part(culprit.own, :before)),
       wording.percent(@measure.part(culprit.own, :after)),
-      "{culprit.name}{finding.remark()}",
+      "{culprit.name}{wording.remark(finding.may_be_noise)}",
       wording.callers(finding.callers),
     ])
   }
@@ -215,9 +210,10 @@ fn Report.culprits_table(self) -> Text {
 fn Report.vanished_table(self) -> Text {
   var rows: List<List<Text>> = [["before", "function", "was under"]]
   for call in @vanished {
+    total = Counts { before: call.samples }
     rows.push([
-      wording.percent(@measure.part(Counts { before: call.samples }, :before)),
-      call.name,
+      wording.percent(@measure.part(total, :before)),
+      "{call.name}{wording.remark(@measure.may_be_noise(total))}",
       wording.callers(call.callers),
     ])
   }

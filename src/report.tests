@@ -38,8 +38,8 @@ test "the summary lists the largest vanished calls" {
   expect text.ends_with("""
 
     Vanished calls (1 of 2)
-    before  function  was under
-    30.00%  b         main
+    before  function          was under
+    30.00%  b (may be noise)  main
 
     """)
 }

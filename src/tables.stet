@@ -84,7 +84,7 @@ fn Tables.add_finding(edit self, rank: Int, finding: Finding, first: Finding) {
     before: wording.percent(@measure.part(culprit.own, :before)),
     after: wording.percent(@measure.part(culprit.own, :after), is_brief: true),
     name: culprit.name,
-    remark: finding.remark(),
+    remark: wording.remark(finding.may_be_noise),
     callers: wording.callers(finding.callers),
   })
 
@@ -106,6 +106,7 @@ fn Tables.add_vanished(edit self, call: VanishedCall) {
     before: wording.percent(@measure.part(total, :before)),
     after: wording.percent(@measure.part(total, :after)),
     name: call.name,
+    remark: wording.remark(@measure.may_be_noise(total)),
     callers: wording.callers(call.callers),
   })
 

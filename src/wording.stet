@@ -66,6 +66,11 @@ pub fn overall_change(measure: Measure) -> Text {
   "The same work takes {percent(measure.change(growth.abs()))} {direction} time."
 }
 
+// What goes after a name in either list.
+pub fn remark(may_be_noise: Bool) -> Str {
+  if may_be_noise { " (may be noise)" } else { "" }
+}
+
 // The nearest callers come last, so if there are many, those are the ones to show.
 pub fn callers(frames: [Text]) -> Text {
   shown = 4
