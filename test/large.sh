@@ -48,6 +48,15 @@ expect_culprit top
 expect_culprit top --work 1:1
 expect_culprit top --hide f7
 
+# A stack as deep, which is one call short of repeating all of itself, with recursion on top.
+awk 'BEGIN {
+  for (depth = 0; depth < 99999; depth++) printf "f%d;", depth % 50000
+  for (lap = 0; lap < 50000; lap++) printf "f49997;f49998;"
+  print "leaf 1"
+}' > after
+(ulimit -t 10; expect_culprit leaf)
+test "$(grep -c 'class="box' graph.svg)" = 100002
+
 # 500 samples of an interpreter, whose recursion takes varied paths and so mostly doesn't fold.
 awk 'BEGIN {
   srand(1)
