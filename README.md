@@ -186,4 +186,5 @@ boxes show their colors.
 
 Two profiles of a million stacks each, 1 GB in all, take about 20 seconds and 4 GB of memory. If every
 stack has mutual recursion and few begin alike, allow up to three times as much of each. A stack
-that's still 100,000 calls deep after folding takes under a second.
+that's 200,000 calls long, and still 100,000 deep after folding, takes under a second. No shape of
+recursion is known to be slower.

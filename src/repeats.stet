@@ -2,7 +2,8 @@
 //
 // Trying every length of run after every frame would take time in the square of the depth. But if a
 // frame differs from the one `period` below it, no run of that length can repeat until `period`
-// more frames have come. So the longer the runs, the less often they have to be tried.
+// more frames have come. So the longer the runs, the less often they have to be tried. The few
+// lengths that are already close to repeating are followed one by one.
 
 // Whether the `period` frames just before `end` repeat the `period` frames before them.
 pub spec fn repeats(frames: [Text], end: Int, period: Int) -> Bool {
@@ -37,28 +38,71 @@ spec fn differs(frames: [Text], at: Int, period: Int) -> Bool {
   period > 0 and at < frames.size and (at < period or frames[at] != frames[at - period])
 }
 
-// The runs from `shortest` frames long to just under twice that. The stack's first `seen` frames
-// show that none of them can repeat until it's deeper than `safe_depth`.
-data Band { shortest: Int, seen: Size = 0, safe_depth: Int = 0 } where shortest > 0
+// Finds the top frame that's no copy of the one `period` below it, or -1 if there are no frames.
+fn last_difference(frames: [Text], period: Int) -> Int {
+  require period > 0
+  claim result >= -1 and differs(frames, result, period)
+  claim every at in result + 1..frames.size { not differs(frames, at, period) }
 
-spec fn Band.is_true_of(self, frames: [Text]) -> Bool {
-  @seen <= frames.size and every period in @shortest..2 * @shortest {
-    any at in @safe_depth - period..@seen { differs(frames, at, period) }
-  }
+  var at = frames.size - 1
+  while at >= period and frames[at] == frames[at - period] { at -= 1 }
+  at
 }
 
-fn measure_band(frames: [Text], shortest: Int) -> Band {
-  require shortest > 0
-  claim result.shortest == shortest and result.is_true_of(frames)
+// A length of run that's close to repeating. The frames at `settled` and `latest` both differ from
+// the one `period` below. `latest` goes back to `settled` if its frame is dropped, so that the long
+// match above `settled` isn't compared again.
+data Suspect { period: Int, settled: Int, latest: Int } where period > 0
 
-  var safe_depth = Int.max_value()
-  for period in shortest..2 * shortest {
-    var at = frames.size - 1
-    while at >= period and frames[at] == frames[at - period] { at -= 1 }
-    safe_depth = min(safe_depth, at + period)
+spec fn Suspect.is_true_of(self, frames: [Text]) -> Bool {
+  differs(frames, @settled, @period) and differs(frames, @latest, @period)
+}
+
+fn Suspect.repeats_at_end(edit self, frames: [Text]) -> Bool {
+  proved require @is_true_of(frames)
+  claim @period == old @period and @settled == old @settled and @is_true_of(frames)
+  claim result == repeats(frames, frames.size, @period)
+
+  start = frames.size - @period
+  if @latest < start { @latest = last_difference(frames, @period) }
+  @latest < start
+}
+
+// The runs from `shortest` frames long to just under twice that. The stack's first `seen` frames
+// show that none but the `suspects` can repeat until it's deeper than `safe_depth`.
+data Band { shortest: Int, seen: Size = 0, safe_depth: Int = 0, suspects: List<Suspect> = [] }
+  where shortest > 0
+
+spec fn Band.is_true_of(self, frames: [Text]) -> Bool {
+  @seen <= frames.size
+    and (every suspect in @suspects {
+      @shortest <= suspect.period < 2 * @shortest
+        and suspect.settled < @seen
+        and suspect.is_true_of(frames)
+    })
+    and (every later in 0..@suspects.size {
+      every earlier in 0..later { @suspects[earlier].period < @suspects[later].period }
+    })
+    and every period in @shortest..2 * @shortest {
+      (any at in @safe_depth - period..@seen { differs(frames, at, period) })
+        or any suspect in @suspects { suspect.period == period }
+    }
+}
+
+// This takes time by the band's length, so what it learns has to last while the stack rises or
+// falls by a fair part of that. It leaves out the newest frames, and always looks as far ahead.
+// There are few suspects, since two that were within `slack` of each other would make a repeat.
+fn Band.measure(edit self, frames: [Text]) {
+  claim @shortest == old @shortest and @is_true_of(frames) and frames.size <= @safe_depth
+
+  slack = @shortest / 8
+  @seen = max(frames.size - 1 - slack, 0)
+  @safe_depth = @seen + @shortest - slack
+  @suspects.clear()
+  for period in @shortest..2 * @shortest {
+    at = last_difference(frames[..@seen], period)
+    if at + period < @safe_depth { @suspects.push(Suspect { period, settled: at, latest: at }) }
   }
-
-  Band { shortest, seen: frames.size, safe_depth }
 }
 
 // Returns the length of the shortest run in the band that comes twice at the end.
@@ -68,19 +112,28 @@ fn Band.repeat_at_end(edit self, frames: [Text]) -> Size? {
   claim if result is some(period) { repeats(frames, frames.size, period) }
   claim has_no_repeat_at_end(frames, @shortest, result else (2 * @shortest))
 
-  end = frames.size
-  if end > @safe_depth {
-    // This leaves out the newest frame, so that what it learns still holds if that one is dropped.
-    self = measure_band(frames[..end - 1], @shortest)
-  }
-
-  if end <= @safe_depth { return none }
-
-  for period in @shortest..min(2 * @shortest, end / 2 + 1) {
-    if frames[end - 2 * period..end - period] == frames[end - period..] { return period }
+  if frames.size > @safe_depth { @measure(frames) }
+  for edit suspect in @suspects {
+    if suspect.repeats_at_end(frames) { return suspect.period }
   }
 
   none
+}
+
+// Forgets what was learned from any but the first `depth` frames.
+fn Band.forget_above(edit self, frames: ProofOnly<List<Text>>, depth: Size) {
+  proved require depth <= frames.size and @is_true_of(frames)
+  claim @shortest == old @shortest and @is_true_of(frames[..depth])
+
+  if @seen > depth {
+    @seen = 0
+    @safe_depth = 0
+    @suspects.clear()
+  }
+
+  for edit suspect in @suspects {
+    if suspect.latest >= depth { suspect.latest = suspect.settled }
+  }
 }
 
 // The shortest run that's too long for these bands.
@@ -136,10 +189,7 @@ pub fn Folding.push(edit self, name: Text) {
   if 2 * shortest <= @frames.size { @bands.push(Band { shortest }) }
 
   period = repeat_at_end(@frames, edit @bands) else return
-  @frames.truncate(@frames.size - period)
-
-  // What a band learned from frames that have gone no longer holds.
-  for at in 0..@bands.size {
-    if @bands[at].seen > @frames.size { @bands[at] = Band { shortest: @bands[at].shortest } }
-  }
+  depth = @frames.size - period
+  for edit band in @bands { band.forget_above(proof_only(@frames), depth) }
+  @frames.truncate(depth)
 }
