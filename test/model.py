@@ -189,6 +189,11 @@ def check_boxes(svg, model, min_width, top):
         assert ("vanished" in group.get("class")) == (remark == " (vanished)")
 
 
+def rounded(number):
+    """To a whole number, with halves away from zero. It's never given one that's negative."""
+    return int(number + Fraction(1, 2))
+
+
 def check_number(text, unit, share):
     """A share is written to a hundredth of a percent, and is never rounded to nothing."""
     if share == 0:
@@ -196,10 +201,7 @@ def check_number(text, unit, share):
     elif share < Fraction(1, 10_000):
         assert text == "<0.01" + unit
     else:
-        # Only the work can take a number past 100%, and so past the digits that a float has.
-        allowed = max(0.0051, 100 * share * 1e-14)
-        assert re.fullmatch(r"\d+\.\d\d" + unit, text)
-        assert abs(float(text[:-len(unit)]) - 100 * share) < allowed
+        assert text == "{}.{:02}".format(*divmod(rounded(10_000 * share), 100)) + unit, (text, share)
 
 
 def check_change(text, change):
@@ -226,25 +228,25 @@ def check_hover(group, model, *all_counts):
     return numbers
 
 
-def check_brief(cell, full):
+def check_brief(cell, full, share):
     """The picture's list rounds a number from 10,000, and gives it an exponent from 10,000,000."""
     sign, number, unit = re.fullmatch(r"([-+<]*)([\d.]+)(.*)", full).groups()
-    if float(number) < 10_000:
-        assert cell == full
-        return
-    is_whole = float(number) < 9_999_999.5
-    pattern = r"\d{5,7}" if is_whole else r"\d\.\d\de\d+"
-    brief = re.fullmatch(f"{re.escape(sign)}({pattern}){unit}", cell)[1]
-    assert abs(float(brief) - float(number)) <= (0.5 if is_whole else 0.0051 * 10 ** int(brief[5:]))
+    percent = 100 * abs(share)
+    if rounded(percent) >= 10**7:
+        power = next(power for power in range(5, 99) if rounded(percent / 10**power) < 1000)
+        number = "{}.{:02}e{}".format(*divmod(rounded(percent / 10**power), 100), power + 2)
+    elif rounded(100 * percent) >= 10**6:
+        number = rounded(percent)
+    assert cell == f"{sign}{number}{unit}", (cell, share)
 
 
 def chain(callers):
     return " > ".join(["…"] * (len(callers) > 4) + list(callers[-4:])) or "(top level)"
 
 
-def check_drawn_row(cells, numbers, name, callers):
-    for cell, number in zip(cells, numbers):
-        check_brief(cell, number)
+def check_drawn_row(cells, numbers, model, counts, name, callers):
+    for cell, number, share in zip(cells, numbers, [model.change(counts), *model.parts(counts)]):
+        check_brief(cell, number, share)
     room = 53  # The columns that the callers have. A longer chain keeps its end.
     under = chain(callers)
     assert cells[3:] == [name, under if len(under) <= room else "…" + under[1 - room:]]
@@ -306,7 +308,7 @@ def check_lists(svg, printed, model, top):
         mark, *cells = texts(group)
         assert mark == f"#{rank}"
         numbers = check_hover(group, model, counts)
-        check_drawn_row(cells, numbers, name, callers)
+        check_drawn_row(cells, numbers, model, counts, name, callers)
         lines.append([str(rank), *numbers, name, chain(callers)])
 
     if model.work:
@@ -324,7 +326,7 @@ def check_lists(svg, printed, model, top):
     for group, (name, counts, callers) in zip(drawn, vanished):
         name += " (may be noise)" * model.may_be_noise(counts)
         cells = texts(group)
-        check_drawn_row(cells, check_hover(group, model, counts), name, callers)
+        check_drawn_row(cells, check_hover(group, model, counts), model, counts, name, callers)
         lines.append([cells[1], name, chain(callers)])
 
     assert [re.split("  +", line.strip()) for line in printed.splitlines()] == lines
@@ -458,11 +460,34 @@ def check_seed_with_hiding(seed):
     assert {tooltip(group)[0] for group in red + groups(svg, "culprit")} <= {slow[-1]}
 
 
+def run_with_halves(rng):
+    """Half of these shares end in half of a hundredth of a percent, or else just miss that."""
+    total, scale = rng.choice([800, 4000, 20_000]), rng.choice([1, 10**13])
+    cuts = [cut * scale + rng.choice([-1, 0, 0, 1]) for cut in rng.sample(range(1, total), 3)]
+    cuts = [0, *sorted(cuts), total * scale]
+    return [((rng.choice(NAMES), name), end - start)
+            for name, start, end in zip(NAMES, cuts, cuts[1:])]
+
+
+def check_seed_with_halves(seed):
+    rng = random.Random(seed)
+    before, after = run_with_halves(rng), run_with_halves(rng)
+    draw_and_check(before, after, 0)
+    draw_and_check(before, after, 0, top=1, work=(rng.choice([1, 3, 101]), 1))
+
+    # A percentage that's at or near a half in the last digit that the picture's list has room for.
+    half = rng.choice([10_000, 54_321, 9_999_999]) * 1000 + 500
+    half_of_digit = rng.choice([1005, 1235, 9995]) * 10 ** rng.randint(7, 14)
+    samples = rng.choice([9_999_995, half, half_of_digit]) + rng.choice([-400, -1, 0, 1])
+    draw_and_check([(("a",), 100_000)], [(("b",), samples)], 0, work=(1, 1))
+
+
 for seed in range(150):
     try:
         check_seed(seed)
         check_seed_with_work(seed)
         check_seed_with_hiding(seed)
+        check_seed_with_halves(seed)
     except Exception:
         print(f"failed with seed {seed}")
         raise
