@@ -24,6 +24,8 @@ unit of work. With `--hide`, the calls in rules 7 and 8 are those of the functio
     vanished call.
 12. The run lengths, the work and each function's own samples are the same with `--hide` as without.
 13. Adding or removing comments changes neither the picture nor the lists.
+14. Every percentage and change that's shown is its exact value, rounded once, with halves away from
+    zero. But one that's between 0 and 0.01 is "<0.01", even if it's nearer to 0.01.
 
 ## Other rules
 - A line's count is its last word, so names may have spaces. Space around a name is dropped, and

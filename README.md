@@ -91,6 +91,8 @@ directly on its caller. With `--hide traced`, `main;traced;load;traced;parse` is
 - **Everything is a share of its run,** unless you give the work, so the runs needn't be equally
   long. "+15 pts" means 15 percentage points more of the run. When one function grows, the others'
   shares shrink a little.
+- **Percentages and changes** are their exact values, rounded with halves away from zero. One that's
+  under 0.01, but isn't zero, is written "<0.01".
 - **A box's width** is the average of its shares of the two runs. Hover over it for exact counts.
 - **Its color** is the change in its *own* samples, those in which it was the function running. Red
   grew, blue shrank and gray is the same. A hatched box has vanished.
@@ -110,8 +112,6 @@ directly on its caller. With `--hide traced`, `main;traced;load;traced;parse` is
 - **Line endings.** Lines end in LF or CR LF, and the last needs no ending, so a file that's cut off
   in the middle of a count gives no warning. A CR alone, or a byte-order mark after the first line,
   becomes part of a name.
-- **Digits.** Only the first 14 or so digits of a percentage can be trusted. Ranks and colors are
-  worked out exactly.
 
 ## How sure it is
 The rules below are proved for every input, from the profiles' parsed lines to the counts and names
@@ -158,6 +158,9 @@ counts as growing.
   `eval;leaf` vanishes if it becomes `eval;call;eval;leaf`.
 - **Folding** keeps the function that was running, loses no function, invents no call, leaves no run
   of calls that repeats straight away, and doesn't change a stack that has none.
+- **Rounding** an exact fraction to a number of decimals gives the nearest value, and takes a half away
+  from zero. Making that fraction from the counts, writing its digits and forms like 1.23e7 are only
+  tested.
 - **Nothing is saved** until the picture is drawn and the check that `-o` isn't a profile has passed.
   That check itself is only tested.
 

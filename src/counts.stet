@@ -33,17 +33,10 @@ pub fn Runs.plus(self, other: Runs) -> Runs {
 // The number of samples in the whole of each run. Every share is a fraction of one of these.
 pub data Totals { before: Int, after: Int } where before > 0 and after > 0
 
-pub fn Totals.share(self, counts: Counts, side: Side) -> F64 {
-  match side {
-    :before => F64(counts.before) / F64(@before)
-    :after => F64(counts.after) / F64(@after)
-  }
-}
-
 // How much of the graph's width these samples take, from 0 to 1. Each run counts for half, however
 // long it was, so a call that's in only one of them still has a width.
 pub fn Totals.width(self, counts: Counts) -> F64 {
-  (@share(counts, :before) + @share(counts, :after)) / 2.0
+  (F64(counts.before) / F64(@before) + F64(counts.after) / F64(@after)) / 2.0
 }
 
 // How much work each run did, in any unit. Growth is always in samples per unit of work.

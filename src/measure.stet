@@ -1,6 +1,7 @@
 // What a change is measured against, and whether it's more than noise.
 import big { Integer }
 import ./counts { Counts, Side, Totals, Work }
+import ./fraction { Fraction }
 
 // What the user says about how much work each run did. With `shares`, that's nothing. With
 // `unchanged`, it's the samples inside that function.
@@ -13,10 +14,12 @@ pub fn Measure.by_share(totals: Totals) -> Measure {
 }
 
 // These samples as a part of the whole, which is their own run or else the time that a unit of work
-// took before. It's rounded, so it's only for showing.
-pub fn Measure.part(self, counts: Counts, side: Side) -> F64 {
-  if side is :before or @basis is :shares { return @totals.share(counts, side) }
-  @change(i128(counts.after) * @work.before)
+// took before.
+pub fn Measure.part(self, counts: Counts, side: Side) -> Fraction {
+  match side {
+    :before => Fraction { numerator: counts.before, denominator: @totals.before }
+    :after => @change(i128(counts.after) * @work.before)
+  }
 }
 
 // How much longer the same work takes, in the units of `Work.growth`.
@@ -26,12 +29,12 @@ pub fn Measure.overall_growth(self) -> i128 {
   @work.growth(Counts { before: @totals.before, after: @totals.after })
 }
 
-// A `Work.growth` as a part of the whole. That's only for showing too.
-pub fn Measure.change(self, growth: i128) -> F64 {
-  F64(growth) / (F64(@totals.before) * F64(@work.after))
+// A `Work.growth` as a part of the whole.
+pub fn Measure.change(self, growth: i128) -> Fraction {
+  Fraction { numerator: growth, denominator: i128(@totals.before) * @work.after }
 }
 
-pub fn Measure.change_in(self, counts: Counts) -> F64 { @change(@work.growth(counts)) }
+pub fn Measure.change_in(self, counts: Counts) -> Fraction { @change(@work.growth(counts)) }
 
 // Whether sampling alone could explain the change. The bar is three standard errors and not the
 // usual two, because a profile has many functions to be unlucky with. The tests are multiplied out

@@ -25,8 +25,10 @@ fn by_work(before: Int, after: Int) -> Measure {
 test "given the work, the whole is the time that a unit of it took before" {
   measure = by_work(2, 3)
   counts = Counts { before: 250, after: 2250 }
-  expect measure.part(counts, :before) == 0.25 and measure.part(counts, :after) == 1.5
-  expect measure.change_in(counts) == 1.25 and measure.change(measure.overall_growth()) == 1.0
+  expect measure.part(counts, :before).to_float() == 0.25
+  expect measure.part(counts, :after).to_float() == 1.5
+  expect measure.change_in(counts).to_float() == 1.25
+  expect measure.change(measure.overall_growth()).to_float() == 1.0
 }
 
 test "given the work, a change of exactly three standard errors may be noise" {

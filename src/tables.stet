@@ -77,10 +77,11 @@ fn Tables.add_column_names(edit self, last: Str) {
 fn Tables.add_finding(edit self, rank: Int, finding: Finding, first: Finding) {
   @y += line_height
   culprit = finding.culprit
-  length = bar_length * @measure.change_in(culprit.own) / @measure.change_in(first.culprit.own)
+  change = @measure.change_in(culprit.own)
+  length = bar_length * change.to_float() / @measure.change_in(first.culprit.own).to_float()
   shade = if finding.may_be_noise { Shade.grew } else { Shade.grew_most }
   cells = @cells(Row {
-    change: wording.change(@measure.change_in(culprit.own), is_brief: true),
+    change: wording.change(change, is_brief: true),
     before: wording.percent(@measure.part(culprit.own, :before)),
     after: wording.percent(@measure.part(culprit.own, :after), is_brief: true),
     name: culprit.name,

@@ -2,34 +2,43 @@
 import printf
 import unicode
 import ./counts { Counts, Totals, Work }
+import ./fraction { Fraction }
 import ./measure { Measure }
 
 const brief_size = 7
 
 // A part of the whole that isn't zero is never written as zero. If it `is_brief`, the number has
 // at most `brief_size` characters.
-pub fn percent(part: F64, is_brief: Bool = false) -> Text {
-  if part == 0.0 { "0%" } else { "{hundredths(part, is_brief)}%" }
+pub fn percent(part: Fraction, is_brief: Bool = false) -> Text {
+  if part.numerator == 0 { "0%" } else { "{magnitude(part, is_brief)}%" }
 }
 
 // A change in such a part, in percentage points.
-pub fn change(part: F64, is_brief: Bool = false) -> Text {
-  if part == 0.0 { return "no change" }
-  sign = if part > 0.0 { "+" } else { "-" }
-  "{sign}{hundredths(part.abs(), is_brief)} pts"
+pub fn change(part: Fraction, is_brief: Bool = false) -> Text {
+  if part.numerator == 0 { return "no change" }
+  sign = if part.numerator > 0 { "+" } else { "-" }
+  "{sign}{magnitude(part, is_brief)} pts"
 }
 
-fn hundredths(part: F64, is_brief: Bool) -> Text {
-  number = part * 100.0
-  if number < 0.01 { return "<0.01" }
-  full = number.to_fixed(2)
+// Each form is rounded from the exact part, and not from a longer form.
+fn magnitude(part: Fraction, is_brief: Bool) -> Text {
+  if part.is_under_one_in(10_000) { return "<0.01" }
+  digits = rounded_digits(part, 4).pad_start(3, '0')
+  full = "{digits[..digits.size - 2]}.{digits[digits.size - 2..]}"
   if not is_brief or full.size <= brief_size { return full }
-  whole = number.to_fixed(0)
-  if whole.size <= brief_size { whole } else { with_exponent(whole) }
+  whole = rounded_digits(part, 2)
+  if whole.size <= brief_size { whole } else { with_exponent(part) }
 }
 
-// Rounds a long whole number to three digits.
-fn with_exponent(digits: Str) -> Text {
+// The digits of the part once it's rounded to that many decimal `places`, without the point.
+fn rounded_digits(part: Fraction, places: Int) -> Text {
+  (wholes, rest) = part.rounded(10.pow(places))
+  if wholes == 0 { "{rest}" } else { "{wholes}{Int(rest).zero_pad(places)}" }
+}
+
+// Rounds a long percentage to three digits. The fourth decides that, so the rest are just cut off.
+fn with_exponent(part: Fraction) -> Text {
+  digits = "{part.numerator.abs() / part.denominator}00"
   first_four = digits[..4].parse_digits(10) else panic("a number begins with digits")
   rounded = "{(first_four + 5) / 10}"  // This has a fourth digit if 9995 or more was rounded up.
   "{rounded[..1]}.{rounded[1..3]}e{digits.size - 4 + rounded.size}"
@@ -79,7 +88,6 @@ pub fn callers(frames: [Text]) -> Text {
   if frames.size > shown { "… > {chain}" } else { chain }
 }
 
-expect percent(1.0 / 3.0) == "33.33%" and percent(0.0) == "0%" and percent(0.00001) == "<0.01%"
 expect callers(["a", "b", "c", "d"]) == "a > b > c > d"
 expect callers(["a", "b", "c", "d", "e"]) == "… > b > c > d > e"
 
@@ -90,17 +98,37 @@ test "a change is written in points, and a small one keeps its sign" {
   expect change(measure.change_in(Counts { before: 10, after: 99_999 })) == "-<0.01 pts"
 }
 
-test "a brief number has at most seven characters" {
-  (part, expected) = each(
-    (99.9999, "9999.99%"),
-    (99.99999, "10000%"),
-    (99_999.99, "9999999%"),
-    (99_999.999, "1.00e7%"),
-    (123_500.0, "1.24e7%"),
-    (9.996e36, "1.00e39%"),
+test "a percentage is its exact value, rounded with halves going up" {
+  (numerator, denominator, expected) = each(
+    (0, 1, "0%"),
+    (1, 100_000, "<0.01%"),
+    (9_999, 100_000_000, "<0.01%"),
+    (1, 10_000, "0.01%"),
+    (3, 20_000, "0.02%"),
+    (57, 800, "7.13%"),
+    (1, 3, "33.33%"),
+    (19_999, 20_000, "100.00%"),
+    (123_500, 1, "12350000.00%"),
+    (Int.max_value(), 3, "307445734561825860233.33%"),
   )
 
-  expect percent(part, is_brief: true) == expected
+  expect percent(Fraction { numerator, denominator }) == expected
 }
 
-expect percent(123_500.0) == "12350000.00%"
+test "a brief number has at most seven characters" {
+  (millionths, expected) = each(
+    (99_999_900, "9999.99%"),
+    (99_999_990, "10000%"),
+    (99_999_990_000, "9999999%"),
+    (99_999_999_000, "1.00e7%"),
+    (123_500_000_000, "1.24e7%"),
+  )
+
+  expect percent(Fraction { numerator: millionths, denominator: 1_000_000 }, is_brief: true)
+    == expected
+}
+
+test "a brief number may be near the largest that there is" {
+  numerator = i128(9_996) * 1_000_000_000_000_000_000 * 1_000_000_000_000_000
+  expect percent(Fraction { numerator, denominator: 1 }, is_brief: true) == "1.00e39%"
+}
