@@ -75,9 +75,10 @@ unit of work. With `--hide`, the calls in rules 7 and 8 are those of the functio
   ranked", and there's no line of sums. The shares have to be exactly equal, and the legend still
   says "Own time".
 - A percentage has no commas, as in "5000.00%". An overall change that's tiny is "<0.01% more time".
-- Given the work, the picture's text never overlaps or runs off the edge. A line that's too long
-  breaks between sentences, and a NAME that still doesn't fit is cut short. In the picture's list, a
-  number from 10,000 drops its decimals, and one from 10,000,000 is written like 1.23e7.
+- Given the work, the picture's text never overlaps or runs off the edge, but for a rank of six
+  digits or more. A line that's too long breaks between sentences, and a NAME that still doesn't fit
+  is cut short. In the picture's list, a number from 10,000 drops its decimals, and one from
+  10,000,000 is written like 1.23e7.
 - `--hide NAME` may be repeated. It takes exactly that name out of every stack of both profiles, except
   as the last call, before recursion is folded. Stacks that become the same add up. A NAME that's in
   neither profile is no error, and neither the picture nor the summary says what was hidden.

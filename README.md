@@ -112,6 +112,13 @@ directly on its caller. With `--hide traced`, `main;traced;load;traced;parse` is
 - **Line endings.** Lines end in LF or CR LF, and the last needs no ending, so a file that's cut off
   in the middle of a count gives no warning. A CR alone, or a byte-order mark after the first line,
   becomes part of a name.
+- **Misread lines.** Two counts on a line, or files that are joined with no line ending between them,
+  are misread with no warning, since all but a line's last word is taken for names.
+- **Encodings.** Names that differ only in bytes that aren't UTF-8 are one function.
+- **Noise.** Counts have to be samples, and not weights such as nanoseconds, for "may be noise" to
+  mean anything. The overall change has no such mark.
+- **"Grew most under"** names one stack, which may hold little of the growth or be only renamed.
+- **Long numbers.** A rank of six digits, or totals of about 18 digits, can run off the picture.
 
 ## How sure it is
 The rules below are proved for every input, from the profiles' parsed lines to the counts and names
@@ -177,15 +184,14 @@ an exact model (test/model.py):
 - the number in "(6 small calls)", "may be noise", and ties in "grew most under" and among vanished
   calls.
 
-Generated comments test that they change neither the picture nor the lists.
 Example tests cover the escaping of names, the exit codes and the refusal to hide the `--unchanged`
-function. A script tries links, redirections and descriptors, to test that `-o` doesn't replace a
-profile and that the picture arrives intact. Nothing protects a profile that comes through a pipe. A
-simulation kills a run, cuts its power and fails its disk, to test that it leaves either the old
-picture or the whole new one. Another script tests that deep stacks take about as long as the same
-number of frames in shallow ones, and a third that, given the work, no text overlaps or runs off the
-narrowest picture. A fourth looks at the picture in Chromium, if that's installed, to test that thin
-boxes show their colors.
+function. Generated comments test that they change neither the picture nor the lists. A script tries
+links, redirections and descriptors, to test that `-o` doesn't replace a profile and that the picture
+arrives intact. Nothing protects a profile that comes through a pipe. A simulation kills a run, cuts
+its power and fails its disk, to test that it leaves either the old picture or the whole new one.
+Another script tests that deep stacks take about as long as the same number of frames in shallow
+ones, and a third that, given the work, no text overlaps or runs off the narrowest picture. A fourth
+looks at the picture in Chromium, if that's installed, to test that thin boxes show their colors.
 
 Two profiles of a million stacks each, 1 GB in all, take about 20 seconds and 4 GB of memory. If every
 stack has mutual recursion and few begin alike, allow up to three times as much of each. A stack
