@@ -19,7 +19,6 @@ pub fn Fraction.rounded(self, scale: Int) -> (i128, i128) {
   rest = (size % @denominator).mul_div(scale, @denominator, :half_up)
     else panic("a remainder is less than a whole")
   spec left_over = size % @denominator
-  prove exact == wholes * scale * @denominator + left_over * scale
   prove (2 * rest - 1) * @denominator <= 2 * left_over * scale < (2 * rest + 1) * @denominator
   if rest == scale { (wholes + 1, 0) } else { (wholes, rest) }
 }

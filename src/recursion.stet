@@ -81,6 +81,8 @@ pub fn fold(frames: Frames) -> Frames {
   for done, name in frames {
     // This is why a new frame can only make a repeat at the very end.
     invariant has_no_repeat(folding.frames)
+
+    // The stack so far is already folded, so nothing is left to do at the end.
     invariant folding.frames == fold_of(frames[..done])
     invariant if has_no_repeat(frames) { folding.frames == frames[..done] }
 

@@ -158,10 +158,6 @@ fn repeat_at_end(frames: [Text], edit bands: [Band]) -> Size? {
   claim has_no_repeat_at_end(frames, 1, result else next_period(bands))
 
   for at in 0..bands.size {
-    invariant every each, band in bands {
-      band.shortest == (old bands)[each].shortest and band.is_true_of(frames)
-    }
-
     invariant has_no_repeat_at_end(frames, 1, if at == 0 { 1 } else { 2 * bands[at - 1].shortest })
 
     if bands[at].repeat_at_end(frames) is some(period) { return period }
@@ -183,7 +179,6 @@ pub fn Folding.push(edit self, name: Text) {
   claim @frames == without_repeat(old @frames + [name], 1)
 
   @frames.push(name)
-  prove every band in @bands { band.is_true_of(@frames) }
 
   shortest = next_period(@bands)
   if 2 * shortest <= @frames.size { @bands.push(Band { shortest }) }
