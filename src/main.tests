@@ -4,8 +4,19 @@ import server/scenarios { CommandResult, read_file, run_command, write_file }
 const before = "main 10\nmain;parse 30\nmain;render 50\nmain;cache 10\n"
 const after = "main 20\nmain;parse 60\nmain;parse;regex 820\nmain;render 100\n"
 
-fn with_tool(scene: fn()) {
-  scenarios.run(main, autostart: false, files: [("before", before), ("after", after)], scene)
+// Runs `scene` on a machine that has these profiles, in the files "before" and "after".
+fn with_profiles(first: Str, second: Str, scene: fn()) {
+  scenarios.run(main, autostart: false, files: [("before", first), ("after", second)], scene)
+}
+
+fn with_tool(scene: fn()) { with_profiles(before, after, scene) }
+
+// Checks what's printed for these two profiles, and that a picture is saved.
+fn expect_summary(first: Str, second: Str, options: Str, summary: Str) {
+  with_profiles(first, second, () => {
+    expect run_command("before after {options} -o graph.svg") == CommandResult { stdout: summary }
+    expect read_file("graph.svg") is some(svg) and svg.ends_with("</svg>\n")
+  })
 }
 
 fn refusal(exit_code: u8, message: Str) -> CommandResult {
@@ -116,28 +127,18 @@ test "a damaged profile is drawn or refused, and never crashes" (position: u16, 
   })
 }
 
-// Checks what's printed for these two profiles, and that a picture is saved.
-fn expect_summary(first: Str, second: Str, options: Str, summary: Str) {
-  write_file("before", first)
-  write_file("after", second)
-  expect run_command("before after {options} -o graph.svg") == CommandResult { stdout: summary }
-  expect read_file("graph.svg") is some(svg) and svg.ends_with("</svg>\n")
-}
-
 test "an even slowdown is reported, but no function is ranked" with scenarios {
-  with_tool(
-    () => expect_summary(
-      "main;a 300\nmain;b 100\n",
-      "main;a;a 200\nmain;a 400\nmain;b 200\n",
-      "--work 4:5",
-      """
-        400 samples before, 800 after
-        Work: 4 before, 5 after. The same work takes 60.00% more time.
+  expect_summary(
+    "main;a 300\nmain;b 100\n",
+    "main;a;a 200\nmain;a 400\nmain;b 200\n",
+    "--work 4:5",
+    """
+      400 samples before, 800 after
+      Work: 4 before, 5 after. The same work takes 60.00% more time.
 
-        Everything changed alike, so no function is ranked
+      Everything changed alike, so no function is ranked
 
-        """,
-    )
+      """,
   )
 }
 
@@ -165,129 +166,119 @@ test "a malformed --work is refused, and nothing is saved" with scenarios {
 }
 
 test "--work ranks by time, and accounts for all of the change" with scenarios {
-  with_tool(
-    () => expect_summary(
-      """
-        main;search;escape 1000
-        main;search;rank 6000
-        main;checkout;cache_get 200
-        main;checkout;sum 2500
-        main;log 300
-        """,
-      """
-        main;search;escape 1560
-        main;search;rank 7200
-        main;checkout;tax;compile 6000
-        main;checkout;sum 2880
-        main;log 384
-        """,
-      "--work 1000:1200 --top 2",
-      """
-        10,000 samples before, 18,024 after
-        Work: 1,000 before, 1,200 after. The same work takes 50.20% more time.
+  expect_summary(
+    """
+      main;search;escape 1000
+      main;search;rank 6000
+      main;checkout;cache_get 200
+      main;checkout;sum 2500
+      main;log 300
+      """,
+    """
+      main;search;escape 1560
+      main;search;rank 7200
+      main;checkout;tax;compile 6000
+      main;checkout;sum 2880
+      main;log 384
+      """,
+    "--work 1000:1200 --top 2",
+    """
+      10,000 samples before, 18,024 after
+      Work: 1,000 before, 1,200 after. The same work takes 50.20% more time.
 
-        Likely culprits, by growth in their own time (2 of 3)
-        #      change  before   after  function  grew most under
-        1  +50.00 pts      0%  50.00%  compile   main > checkout > tax
-        2   +3.00 pts  10.00%  13.00%  escape    main > search
-        Listed: +53.00 pts. Other growth: +0.20 pts. Savings: -3.00 pts.
+      Likely culprits, by growth in their own time (2 of 3)
+      #      change  before   after  function  grew most under
+      1  +50.00 pts      0%  50.00%  compile   main > checkout > tax
+      2   +3.00 pts  10.00%  13.00%  escape    main > search
+      Listed: +53.00 pts. Other growth: +0.20 pts. Savings: -3.00 pts.
 
-        Vanished calls
-        before  function   was under
-         2.00%  cache_get  main > checkout
+      Vanished calls
+      before  function   was under
+       2.00%  cache_get  main > checkout
 
-        """,
-    )
+      """,
   )
 }
 
 test "a faster callee leaves its caller unranked" with scenarios {
-  with_tool(
-    () => expect_summary(
-      "main;a 1000\nmain;a;b 9000\n",
-      "main;a 1000\nmain;a;b 1000\n",
-      "--work 1:1",
-      """
-        10,000 samples before, 2,000 after
-        Work: 1 before, 1 after. The same work takes 80.00% less time.
+  expect_summary(
+    "main;a 1000\nmain;a;b 9000\n",
+    "main;a 1000\nmain;a;b 1000\n",
+    "--work 1:1",
+    """
+      10,000 samples before, 2,000 after
+      Work: 1 before, 1 after. The same work takes 80.00% less time.
 
-        No function's own time grew
-        Listed: no change. Other growth: no change. Savings: -80.00 pts.
+      No function's own time grew
+      Listed: no change. Other growth: no change. Savings: -80.00 pts.
 
-        """,
-    )
+      """,
   )
 }
 
 test "under --work, up to nine new samples may be noise" with scenarios {
-  with_tool(
-    () => expect_summary(
-      "main;hash 100\nmain;idle 900\n",
-      "main;hash 100\nmain;idle 881\nmain;nine 9\nmain;ten 10\n",
-      "--work 7:7",
-      """
-        1,000 samples before, 1,000 after
-        Work: 7 before, 7 after. The same work takes the same time.
+  expect_summary(
+    "main;hash 100\nmain;idle 900\n",
+    "main;hash 100\nmain;idle 881\nmain;nine 9\nmain;ten 10\n",
+    "--work 7:7",
+    """
+      1,000 samples before, 1,000 after
+      Work: 7 before, 7 after. The same work takes the same time.
 
-        Likely culprits, by growth in their own time
-        #     change  before  after  function             grew most under
-        1  +1.00 pts      0%  1.00%  ten                  main
-        2  +0.90 pts      0%  0.90%  nine (may be noise)  main
-        Listed: +1.90 pts. Other growth: no change. Savings: -1.90 pts.
+      Likely culprits, by growth in their own time
+      #     change  before  after  function             grew most under
+      1  +1.00 pts      0%  1.00%  ten                  main
+      2  +0.90 pts      0%  0.90%  nine (may be noise)  main
+      Listed: +1.90 pts. Other growth: no change. Savings: -1.90 pts.
 
-        """,
-    )
+      """,
   )
 }
 
 test "with --top 0, the sums follow the heading" with scenarios {
-  with_tool(
-    () => expect_summary(
-      "main;a 300\nmain;b 100\n",
-      "main;a 900\nmain;b 200\n",
-      "--work 1:2 --top 0",
-      """
-        400 samples before, 1,100 after
-        Work: 1 before, 2 after. The same work takes 37.50% more time.
+  expect_summary(
+    "main;a 300\nmain;b 100\n",
+    "main;a 900\nmain;b 200\n",
+    "--work 1:2 --top 0",
+    """
+      400 samples before, 1,100 after
+      Work: 1 before, 2 after. The same work takes 37.50% more time.
 
-        Likely culprits, by growth in their own time (0 of 1)
-        Listed: no change. Other growth: +37.50 pts. Savings: no change.
+      Likely culprits, by growth in their own time (0 of 1)
+      Listed: no change. Other growth: +37.50 pts. Savings: no change.
 
-        """,
-    )
+      """,
   )
 }
 
 test "--unchanged takes the work from a function's samples" with scenarios {
-  with_tool(
-    () => expect_summary(
-      """
-        main;parse 100
-        main;parse;expr;parse;lex 300
-        main;parser 100
-        main;draw;copy 400
-        main;save;copy 100
-        """,
-      """
-        main;parse;parse 200
-        main;parse;expr;parse;lex 600
-        main;parser 290
-        main;draw;copy 1400
-        main;save;copy 600
-        """,
-      "--unchanged parse",
-      """
-        1,000 samples before, 3,090 after
-        Work: 400 before, 800 after (samples in parse). The same work takes 54.50% more time.
+  expect_summary(
+    """
+      main;parse 100
+      main;parse;expr;parse;lex 300
+      main;parser 100
+      main;draw;copy 400
+      main;save;copy 100
+      """,
+    """
+      main;parse;parse 200
+      main;parse;expr;parse;lex 600
+      main;parser 290
+      main;draw;copy 1400
+      main;save;copy 600
+      """,
+    "--unchanged parse",
+    """
+      1,000 samples before, 3,090 after
+      Work: 400 before, 800 after (samples in parse). The same work takes 54.50% more time.
 
-        Likely culprits, by growth in their own time
-        #      change  before    after  function               grew most under
-        1  +50.00 pts  50.00%  100.00%  copy                   main > draw
-        2   +4.50 pts  10.00%   14.50%  parser (may be noise)  main
-        Listed: +54.50 pts. Other growth: no change. Savings: no change.
+      Likely culprits, by growth in their own time
+      #      change  before    after  function               grew most under
+      1  +50.00 pts  50.00%  100.00%  copy                   main > draw
+      2   +4.50 pts  10.00%   14.50%  parser (may be noise)  main
+      Listed: +54.50 pts. Other growth: no change. Savings: no change.
 
-        """,
-    )
+      """,
   )
 }
 
@@ -344,142 +335,128 @@ test "a long name is cut short in the picture, and can't add markup" with scenar
 }
 
 test "a new wrapper doesn't move what's under it" with scenarios {
-  with_tool(
-    () => expect_summary(
-      "main;checkout;price 400\nmain;checkout;tax 100\nmain;search 500\n",
-      "main;traced;checkout;price 400\nmain;traced;checkout;tax 1100\nmain;traced;search 500\n",
-      "--hide traced",
-      """
-        1,000 samples before, 2,000 after
+  expect_summary(
+    "main;checkout;price 400\nmain;checkout;tax 100\nmain;search 500\n",
+    "main;traced;checkout;price 400\nmain;traced;checkout;tax 1100\nmain;traced;search 500\n",
+    "--hide traced",
+    """
+      1,000 samples before, 2,000 after
 
-        Likely culprits, by growth in their own share
-        #      change  before   after  function  grew most under
-        1  +45.00 pts  10.00%  55.00%  tax       main > checkout
+      Likely culprits, by growth in their own share
+      #      change  before   after  function  grew most under
+      1  +45.00 pts  10.00%  55.00%  tax       main > checkout
 
-        """,
-    )
+      """,
   )
 }
 
 test "profiles that differ only in hidden wrappers show no change" with scenarios {
-  with_tool(
-    () => expect_summary(
-      "main;retry;fetch;read 300\nmain;render 100\n",
-      "main;fetch;read 600\nmain;traced;render 200\n",
-      "--hide retry --hide traced",
-      """
-        400 samples before, 800 after
+  expect_summary(
+    "main;retry;fetch;read 300\nmain;render 100\n",
+    "main;fetch;read 600\nmain;traced;render 200\n",
+    "--hide retry --hide traced",
+    """
+      400 samples before, 800 after
 
-        No function's own share grew
+      No function's own share grew
 
-        """,
-    )
+      """,
   )
 }
 
 test "a wrapper is hidden wherever it is in a stack" with scenarios {
-  with_tool(
-    () => expect_summary(
-      "start;run;traced;load;traced;parse 200\nstart;run;save 600\nstart;gc 200\n",
-      "start;run;traced;load;traced;parse 500\nstart;run;save 200\nstart;gc 300\n",
-      "--hide start --hide traced",
-      """
-        1,000 samples before, 1,000 after
+  expect_summary(
+    "start;run;traced;load;traced;parse 200\nstart;run;save 600\nstart;gc 200\n",
+    "start;run;traced;load;traced;parse 500\nstart;run;save 200\nstart;gc 300\n",
+    "--hide start --hide traced",
+    """
+      1,000 samples before, 1,000 after
 
-        Likely culprits, by growth in their own share
-        #      change  before   after  function  grew most under
-        1  +30.00 pts  20.00%  50.00%  parse     run > load
-        2  +10.00 pts  20.00%  30.00%  gc        (top level)
+      Likely culprits, by growth in their own share
+      #      change  before   after  function  grew most under
+      1  +30.00 pts  20.00%  50.00%  parse     run > load
+      2  +10.00 pts  20.00%  30.00%  gc        (top level)
 
-        """,
-    )
+      """,
   )
 }
 
 test "hiding comes before recursion is folded" with scenarios {
-  with_tool(
-    () => expect_summary(
-      "main;walk;walk;visit 250\nmain;print 750\n",
-      "main;walk;memo;walk;memo;walk;visit 400\nmain;memo;walk;visit 200\nmain;print 400\n",
-      "--hide memo",
-      """
-        1,000 samples before, 1,000 after
+  expect_summary(
+    "main;walk;walk;visit 250\nmain;print 750\n",
+    "main;walk;memo;walk;memo;walk;visit 400\nmain;memo;walk;visit 200\nmain;print 400\n",
+    "--hide memo",
+    """
+      1,000 samples before, 1,000 after
 
-        Likely culprits, by growth in their own share
-        #      change  before   after  function  grew most under
-        1  +35.00 pts  25.00%  60.00%  visit     main > walk
+      Likely culprits, by growth in their own share
+      #      change  before   after  function  grew most under
+      1  +35.00 pts  25.00%  60.00%  visit     main > walk
 
-        """,
-    )
+      """,
   )
 }
 
 test "--hide matches a whole name exactly, and needn't match any" with scenarios {
-  with_tool(
-    () => expect_summary(
-      "main;wrap;wrapper;Wrap;hash 100\nmain;idle 300\n",
-      "main;wrap;wrapper;Wrap;hash 300\nmain;idle 100\n",
-      "--hide wrap --hide absent",
-      """
-        400 samples before, 400 after
+  expect_summary(
+    "main;wrap;wrapper;Wrap;hash 100\nmain;idle 300\n",
+    "main;wrap;wrapper;Wrap;hash 300\nmain;idle 100\n",
+    "--hide wrap --hide absent",
+    """
+      400 samples before, 400 after
 
-        Likely culprits, by growth in their own share
-        #      change  before   after  function  grew most under
-        1  +50.00 pts  25.00%  75.00%  hash      main > wrapper > Wrap
+      Likely culprits, by growth in their own share
+      #      change  before   after  function  grew most under
+      1  +50.00 pts  25.00%  75.00%  hash      main > wrapper > Wrap
 
-        """,
-    )
+      """,
   )
 }
 
 test "--hide works with --work" with scenarios {
-  with_tool(
-    () => expect_summary(
-      "main;auth;retry;cache_get 200\nmain;auth;query 300\nmain;render 500\n",
-      "main;auth;retry;query 1600\nmain;render 1000\n",
-      "--hide retry --work 100:200",
-      """
-        1,000 samples before, 2,600 after
-        Work: 100 before, 200 after. The same work takes 30.00% more time.
+  expect_summary(
+    "main;auth;retry;cache_get 200\nmain;auth;query 300\nmain;render 500\n",
+    "main;auth;retry;query 1600\nmain;render 1000\n",
+    "--hide retry --work 100:200",
+    """
+      1,000 samples before, 2,600 after
+      Work: 100 before, 200 after. The same work takes 30.00% more time.
 
-        Likely culprits, by growth in their own time
-        #      change  before   after  function  grew most under
-        1  +50.00 pts  30.00%  80.00%  query     main > auth
-        Listed: +50.00 pts. Other growth: no change. Savings: -20.00 pts.
+      Likely culprits, by growth in their own time
+      #      change  before   after  function  grew most under
+      1  +50.00 pts  30.00%  80.00%  query     main > auth
+      Listed: +50.00 pts. Other growth: no change. Savings: -20.00 pts.
 
-        Vanished calls
-        before  function   was under
-        20.00%  cache_get  main > auth
+      Vanished calls
+      before  function   was under
+      20.00%  cache_get  main > auth
 
-        """,
-    )
+      """,
   )
 }
 
 test "--hide works with --unchanged" with scenarios {
-  with_tool(
-    () => expect_summary(
-      "main;parse 200\nmain;render 800\n",
-      "main;traced;parse 400\nmain;traced;render 2400\n",
-      "--hide traced --unchanged parse",
-      """
-        1,000 samples before, 2,800 after
-        Work: 200 before, 400 after (samples in parse). The same work takes 40.00% more time.
+  expect_summary(
+    "main;parse 200\nmain;render 800\n",
+    "main;traced;parse 400\nmain;traced;render 2400\n",
+    "--hide traced --unchanged parse",
+    """
+      1,000 samples before, 2,800 after
+      Work: 200 before, 400 after (samples in parse). The same work takes 40.00% more time.
 
-        Likely culprits, by growth in their own time
-        #      change  before    after  function  grew most under
-        1  +40.00 pts  80.00%  120.00%  render    main
-        Listed: +40.00 pts. Other growth: no change. Savings: no change.
+      Likely culprits, by growth in their own time
+      #      change  before    after  function  grew most under
+      1  +40.00 pts  80.00%  120.00%  render    main
+      Listed: +40.00 pts. Other growth: no change. Savings: no change.
 
-        """,
-    )
+      """,
   )
 }
 
 test "the unchanged function can't be hidden" with scenarios {
-  with_tool(() => {
-    write_file("before", "main;traced;parse 200\nmain;render 800\n")
-    write_file("after", "main;traced;parse 400\nmain;render 2400\n")
+  first = "main;traced;parse 200\nmain;render 800\n"
+  second = "main;traced;parse 400\nmain;render 2400\n"
+  with_profiles(first, second, () => {
     hide = each("--hide traced", "--hide retry --hide traced --hide memo")
     expect run_command("before after {hide} --unchanged traced -o graph.svg")
       == refusal(2, "--hide and --unchanged can't both name traced")
@@ -496,37 +473,32 @@ test "the picture is the one for profiles that never had the wrapper" with scena
 }
 
 test "a comment that ends in a number has no samples" with scenarios {
-  with_tool(
-    () => expect_summary(
-      "# duration: 1000\nmain;a 50\nmain;b 50\n",
-      "main;a 50\nmain;b 50\n",
-      "",
-      "100 samples before, 100 after\n\nNo function's own share grew\n",
-    )
+  expect_summary(
+    "# duration: 1000\nmain;a 50\nmain;b 50\n",
+    "main;a 50\nmain;b 50\n",
+    "",
+    "100 samples before, 100 after\n\nNo function's own share grew\n",
   )
 }
 
 test "a comment may be on any line, and any other # is part of a name" with scenarios {
-  with_tool(
-    () => expect_summary(
-      "# host web1\n#<Class:App>;run 100\n#\nmain;# odd 300\n",
-      "#<Class:App>;run 200\r\n  #\tmain;old 900\r\nmain;# odd 200\r\n# end",
-      "",
-      """
-        400 samples before, 400 after
+  expect_summary(
+    "# host web1\n#<Class:App>;run 100\n#\nmain;# odd 300\n",
+    "#<Class:App>;run 200\r\n  #\tmain;old 900\r\nmain;# odd 200\r\n# end",
+    "",
+    """
+      400 samples before, 400 after
 
-        Likely culprits, by growth in their own share
-        #      change  before   after  function  grew most under
-        1  +25.00 pts  25.00%  50.00%  run       #<Class:App>
+      Likely culprits, by growth in their own share
+      #      change  before   after  function  grew most under
+      1  +25.00 pts  25.00%  50.00%  run       #<Class:App>
 
-        """,
-    )
+      """,
   )
 }
 
 test "comments count in a message's line number" with scenarios {
-  with_tool(() => {
-    write_file("before", "# duration: 1000\n# rate: 99\nmain;a\n")
+  with_profiles("# duration: 1000\n# rate: 99\nmain;a\n", after, () => {
     expect run_command("before after -o graph.svg")
       == refusal(1, "before:3: expected a stack, a space and a count, as in `main;parse;lex 12`")
   })
@@ -568,125 +540,113 @@ test "comments change neither the picture nor the lists" (
 }
 
 test "a vanished call may be noise, going by its callees' samples too" with scenarios {
-  with_tool(
-    () => expect_summary(
-      "main;idle 983\nmain;eight 8\nmain;nine;a 4\nmain;nine;b 5\n",
-      "main;idle 1000\n",
-      "",
-      """
-        1,000 samples before, 1,000 after
+  expect_summary(
+    "main;idle 983\nmain;eight 8\nmain;nine;a 4\nmain;nine;b 5\n",
+    "main;idle 1000\n",
+    "",
+    """
+      1,000 samples before, 1,000 after
 
-        Likely culprits, by growth in their own share
-        #     change  before    after  function  grew most under
-        1  +1.70 pts  98.30%  100.00%  idle      main
+      Likely culprits, by growth in their own share
+      #     change  before    after  function  grew most under
+      1  +1.70 pts  98.30%  100.00%  idle      main
 
-        Vanished calls
-        before  function              was under
-         0.90%  nine                  main
-         0.80%  eight (may be noise)  main
+      Vanished calls
+      before  function              was under
+       0.90%  nine                  main
+       0.80%  eight (may be noise)  main
 
-        """,
-    )
+      """,
   )
 }
 
 test "under --work, a vanished call is noise by the test of two rates" with scenarios {
-  with_tool(
-    () => expect_summary(
-      "main;idle 963\nmain;eighteen 18\nmain;nineteen 19\n",
-      "main;idle 480\n",
-      "--work 2:1",
-      """
-        1,000 samples before, 480 after
-        Work: 2 before, 1 after. The same work takes 4.00% less time.
+  expect_summary(
+    "main;idle 963\nmain;eighteen 18\nmain;nineteen 19\n",
+    "main;idle 480\n",
+    "--work 2:1",
+    """
+      1,000 samples before, 480 after
+      Work: 2 before, 1 after. The same work takes 4.00% less time.
 
-        No function's own time grew
-        Listed: no change. Other growth: no change. Savings: -4.00 pts.
+      No function's own time grew
+      Listed: no change. Other growth: no change. Savings: -4.00 pts.
 
-        Vanished calls
-        before  function                 was under
-         1.90%  nineteen                 main
-         1.80%  eighteen (may be noise)  main
+      Vanished calls
+      before  function                 was under
+       1.90%  nineteen                 main
+       1.80%  eighteen (may be noise)  main
 
-        """,
-    )
+      """,
   )
 }
 
 test "under --unchanged, a vanished call's noise includes that of the work" with scenarios {
-  with_tool(
-    () => expect_summary(
-      "main;ref 20\nmain;idle 959\nmain;ten 10\nmain;eleven 11\n",
-      "main;ref 20\nmain;idle 959\n",
-      "--unchanged ref",
-      """
-        1,000 samples before, 979 after
-        Work: 20 before, 20 after (samples in ref). The same work takes 2.10% less time.
+  expect_summary(
+    "main;ref 20\nmain;idle 959\nmain;ten 10\nmain;eleven 11\n",
+    "main;ref 20\nmain;idle 959\n",
+    "--unchanged ref",
+    """
+      1,000 samples before, 979 after
+      Work: 20 before, 20 after (samples in ref). The same work takes 2.10% less time.
 
-        No function's own time grew
-        Listed: no change. Other growth: no change. Savings: -2.10 pts.
+      No function's own time grew
+      Listed: no change. Other growth: no change. Savings: -2.10 pts.
 
-        Vanished calls
-        before  function            was under
-         1.10%  eleven              main
-         1.00%  ten (may be noise)  main
+      Vanished calls
+      before  function            was under
+       1.10%  eleven              main
+       1.00%  ten (may be noise)  main
 
-        """,
-    )
+      """,
   )
 }
 
 test "a half is always rounded up" with scenarios {
-  with_tool(
-    () => expect_summary(
-      "main;idle 743\nmain;old 57\n",
-      "main;idle 618\nmain;a 57\nmain;b 125\n",
-      "",
-      """
-        800 samples before, 800 after
+  expect_summary(
+    "main;idle 743\nmain;old 57\n",
+    "main;idle 618\nmain;a 57\nmain;b 125\n",
+    "",
+    """
+      800 samples before, 800 after
 
-        Likely culprits, by growth in their own share
-        #      change  before   after  function  grew most under
-        1  +15.63 pts      0%  15.63%  b         main
-        2   +7.13 pts      0%   7.13%  a         main
+      Likely culprits, by growth in their own share
+      #      change  before   after  function  grew most under
+      1  +15.63 pts      0%  15.63%  b         main
+      2   +7.13 pts      0%   7.13%  a         main
 
-        Vanished calls
-        before  function  was under
-         7.13%  old       main
+      Vanished calls
+      before  function  was under
+       7.13%  old       main
 
-        """,
-    )
+      """,
   )
 }
 
 test "the overall change and the sums round a half away from zero" with scenarios {
-  with_tool(
-    () => expect_summary(
-      "main;idle 743\nmain;old 57\n",
-      "main;idle 743\nmain;new 114\n",
-      "--work 1:1",
-      """
-        800 samples before, 857 after
-        Work: 1 before, 1 after. The same work takes 7.13% more time.
+  expect_summary(
+    "main;idle 743\nmain;old 57\n",
+    "main;idle 743\nmain;new 114\n",
+    "--work 1:1",
+    """
+      800 samples before, 857 after
+      Work: 1 before, 1 after. The same work takes 7.13% more time.
 
-        Likely culprits, by growth in their own time
-        #      change  before   after  function  grew most under
-        1  +14.25 pts      0%  14.25%  new       main
-        Listed: +14.25 pts. Other growth: no change. Savings: -7.13 pts.
+      Likely culprits, by growth in their own time
+      #      change  before   after  function  grew most under
+      1  +14.25 pts      0%  14.25%  new       main
+      Listed: +14.25 pts. Other growth: no change. Savings: -7.13 pts.
 
-        Vanished calls
-        before  function  was under
-         7.13%  old       main
+      Vanished calls
+      before  function  was under
+       7.13%  old       main
 
-        """,
-    )
+      """,
   )
 }
 
 test "a number with an exponent is rounded only once" with scenarios {
-  with_tool(() => {
-    write_file("before", "a 1\nb 999\n")
-    write_file("after", "a 123499996\n")
+  with_profiles("a 1\nb 999\n", "a 123499996\n", () => {
     svg = run_command("before after --work 1:1").stdout
     expect svg.contains("(12349999.60%)") and svg.contains(">1.23e7%<")
   })

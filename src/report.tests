@@ -92,6 +92,6 @@ test "identical proportions in the same time have sums, which are all zero" {
     """)
 }
 
-test "nor can the name of the unchanged function send escape codes" {
+test "the unchanged function's name can't send escape codes to the terminal" {
   expect not Report(compare([("\u{1b}[H", 1, 1)], :unchanged("\u{1b}[H")), 10).text().has(0x1b)
 }

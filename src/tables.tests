@@ -14,12 +14,12 @@ test "the culprits come in order, with bars in proportion, and then the vanished
   expect has_all(lines[6], [">-60.00 pts<", ">60.00%<", ">0%<", ">c<", ">m<"])
 }
 
-test "a long name doesn't push out the warning about noise" {
+test "a culprit's long name doesn't push out the warning about noise" {
   lines = drawn([("x".repeat(99), 10, 11), ("y", 10, 9)])
   expect has_all(lines[2], ["x…<", "> (may be noise)<"])
 }
 
-test "nor does a vanished call's" {
+test "a vanished call's long name doesn't push out the warning about noise" {
   lines = drawn([("x".repeat(99), 1, 0), ("y", 10, 9)])
   expect has_all(lines[5], [`class="lost"`, "x…<", "> (may be noise)<"])
 }
