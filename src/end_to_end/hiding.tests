@@ -81,6 +81,23 @@ test "--hide matches a whole name exactly, and needn't match any" with scenarios
   )
 }
 
+test "a hidden function is ranked for its own samples, but never listed as vanished"
+    with scenarios {
+  expect_summary(
+    "main;load 800\nmain;retry 100\nmain;retry;save 100\n",
+    "main;traced;load 700\nmain;traced 200\nmain;save 100\n",
+    "--hide traced --hide retry",
+    """
+      1,000 samples before, 1,000 after
+
+      Likely culprits, by growth in their own share
+      #      change  before   after  function  grew most under
+      1  +20.00 pts      0%  20.00%  traced    main
+
+      """,
+  )
+}
+
 test "--hide works with --work" with scenarios {
   expect_summary(
     "main;auth;retry;cache_get 200\nmain;auth;query 300\nmain;render 500\n",

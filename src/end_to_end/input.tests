@@ -20,6 +20,24 @@ test "a byte-order mark, CR LF, blank lines and invalid UTF-8 are accepted" with
   })
 }
 
+test "space around a name is dropped, and an empty name is [unknown]" with scenarios {
+  expect_summary(
+    "main; f(int, char) 100\n\nmain;;lex 100\nmain;idle 800\n",
+    " main ;f(int, char)\t150\nmain;f(int, char) 150\nmain;;lex 200\n 50\nmain;idle 450",
+    "",
+    """
+      1,000 samples before, 1,000 after
+
+      Likely culprits, by growth in their own share
+      #      change  before   after  function      grew most under
+      1  +20.00 pts  10.00%  30.00%  f(int, char)  main
+      2  +10.00 pts  10.00%  20.00%  lex           main > [unknown]
+      3   +5.00 pts      0%   5.00%  [unknown]     (top level)
+
+      """,
+  )
+}
+
 test "a bad profile is refused, with its name and line" with scenarios {
   with_tool(() => {
     write_file("bad", "a 1\n\nb 1.5\n")

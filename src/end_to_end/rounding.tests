@@ -51,3 +51,24 @@ test "a number with an exponent is rounded only once" with scenarios {
     expect svg.contains("(12349999.60%)") and svg.contains(">1.23e7%<")
   })
 }
+
+test "a value under 0.01 is written <0.01, even if it's nearer to 0.01" with scenarios {
+  expect_summary(
+    "main;idle 99991\nmain;old 9\n",
+    "main;idle 99981\nmain;nine 9\nmain;ten 10\n",
+    "",
+    """
+      100,000 samples before, 100,000 after
+
+      Likely culprits, by growth in their own share
+      #      change  before   after  function  grew most under
+      1   +0.01 pts      0%   0.01%  ten       main
+      2  +<0.01 pts      0%  <0.01%  nine      main
+
+      Vanished calls
+      before  function  was under
+      <0.01%  old       main
+
+      """,
+  )
+}
