@@ -1,9 +1,9 @@
 #!/usr/bin/env python3
 """Checks that the time goes by how many frames a profile has, and not by how deep its stacks are."""
-import os
 import random
 import resource
-import subprocess
+
+from support import program
 
 FRAMES, SHALLOW, DEEP = 100_000, 100, 50_000
 
@@ -60,12 +60,10 @@ def with_laps(base, longest):
 def cpu_seconds(shape, depth):
     """Every line has its own boxes, so there's as much to draw at any depth."""
     stack = shape(depth)
-    for name, frames in (("before", stack[:-1]), ("after", stack)):
-        with open(name, "w") as file:
-            file.writelines(f"main{line};{';'.join(frames)} 1\n" for line in range(FRAMES // depth))
+    before, after = ([f"main{line};{';'.join(frames)} 1" for line in range(FRAMES // depth)]
+                     for frames in (stack[:-1], stack))
     start = sum(resource.getrusage(resource.RUSAGE_CHILDREN)[:2])
-    command = [os.environ["PROGRAM"], "before", "after", "--min-width", "0"]
-    subprocess.run(command, stdout=subprocess.DEVNULL, check=True)
+    program.run(before, after, "--min-width", 0, keep_output=False)
     return sum(resource.getrusage(resource.RUSAGE_CHILDREN)[:2]) - start
 
 

@@ -1,12 +1,12 @@
 #!/usr/bin/env python3
 """Checks that, given the work, no text in the narrowest picture overlaps or runs off the edge."""
 import itertools
-import os
-import subprocess
 import unicodedata
 import xml.etree.ElementTree as ElementTree
 
-SVG = "{http://www.w3.org/2000/svg}"
+from support import program
+from support.picture import SVG
+
 WIDTH, MOST = 900, 2**63 - 1
 FONT_SIZES = {"title": 18, "heading": 14}
 ADVANCE = 0.603  # The width of a column, in font sizes.
@@ -27,11 +27,7 @@ def rect_area(rect):
 
 
 def check(before, after, *options):
-    for name, profile in (("before", before), ("after", after)):
-        with open(name, "w", encoding="utf-8") as file:
-            file.write(profile)
-    command = [os.environ["PROGRAM"], "before", "after", "--width", str(WIDTH), *options]
-    svg = ElementTree.fromstring(subprocess.check_output(command))
+    svg = ElementTree.fromstring(program.run(before, after, "--width", WIDTH, *options))
     parents = {child: parent for parent in svg.iter() for child in parent}
     texts = [(text, text_area(text)) for text in svg.iter(SVG + "text")]
     rects = [(rect, rect_area(rect)) for rect in svg.iter(SVG + "rect") if rect.get("x")]
@@ -45,15 +41,16 @@ def check(before, after, *options):
 
 # A name of each length around the one that fills the line, with a function that's now at 5,000%.
 for name in ["n" * size for size in [*range(1, 90), 5000]] + ["名" * 9, "名" * 99]:
-    check(f"{name} 100\nhot 100\ngone 800\n", f"{name} 100\nhot 50000\n", "--unchanged", name)
+    before, after = [f"{name} 100", "hot 100", "gone 800"], [f"{name} 100", "hot 50000"]
+    check(before, after, "--unchanged", name)
 
 # Percentages of every length, and the longest counts.
 for digits, samples in itertools.product(range(19), [1, MOST // 3]):
-    before = f"a;hot 1\ngone {samples}\n"
-    after = f"a;hot {MOST // 2}\nwarm {MOST // 3}\n"
+    before = ["a;hot 1", f"gone {samples}"]
+    after = [f"a;hot {MOST // 2}", f"warm {MOST // 3}"]
     for work in (f"{10**digits}:1", f"{MOST}:{10**digits}", f"{10**digits}:{MOST}"):
         check(before, after, "--work", work, "--top", "1")
 
 long_name = "n" * 200
-check(f"{long_name} {MOST}\n", f"{long_name} {MOST - 1}\nb 1\n", "--unchanged", long_name)
-check(f"a {MOST}\n", f"a {MOST}\n", "--work", f"{MOST}:1")
+check([f"{long_name} {MOST}"], [f"{long_name} {MOST - 1}", "b 1"], "--unchanged", long_name)
+check([f"a {MOST}"], [f"a {MOST}"], "--work", f"{MOST}:1")

@@ -1,20 +1,15 @@
 #!/usr/bin/env python3
 """Runs the built program on random profiles, reads its SVG and its printed lists back as a viewer
 would, and compares them with a slow model in exact fractions."""
-import os
 import random
 import re
-import subprocess
-import xml.etree.ElementTree as ElementTree
 from fractions import Fraction
 
-SVG = "{http://www.w3.org/2000/svg}"
+from support import picture, program
+from support.picture import (BLUES, CHAR_WIDTH, GRAPH_WIDTH, GRAY, MARGIN, REDS, ROW_HEIGHT, SVG,
+                             groups, hover_lines, hover_numbers, rect_of, texts, tooltip)
+
 NAMES = ["a", "a2", "b", "f<T>(x, y) & z"]
-MARGIN, GRAPH_WIDTH, ROW_HEIGHT = 20, 1160, 20
-GRAY = "#e4e2de"
-REDS = ["#f3ddd2", "#f9b896", "#f2825a", "#c92f24"]
-BLUES = ["#dae4ee", "#b9d5ee", "#7fb0dd", "#2f6cb3"]
-CHAR_WIDTH = 7.3
 
 
 def fold(stack):
@@ -142,21 +137,6 @@ class Model:
         return sorted(calls, key=lambda call: -call[1][0])
 
 
-def groups(svg, kind):
-    return [group for group in svg.iter(SVG + "g") if kind in group.get("class").split()]
-
-
-def tooltip(group):
-    """Returns the name, and then the pair of counts on each line."""
-    name, *lines = group.find(SVG + "title").text.split("\n")
-    pairs = [tuple(map(int, re.findall(r"(\d+) \(", line.replace(",", "")))) for line in lines]
-    return (re.sub(r" \((new|vanished)\)$", "", name), *pairs)
-
-
-def texts(element):
-    return ["".join(text.itertext()) for text in element.findall(SVG + "text")]
-
-
 def check_label(group, name, rank, width):
     """A label has the rank whenever that fits, and then as much of the name as does."""
     label = "".join(texts(group))
@@ -171,7 +151,7 @@ def check_label(group, name, rank, width):
 
 def check_boxes(svg, model, min_width, top):
     ranks = {name: rank for rank, (name, *_) in enumerate(model.culprits()[:top], 1)}
-    drawn = [(group.find(SVG + "rect"), group) for group in groups(svg, "box")]
+    drawn = [(rect_of(group), group) for group in groups(svg, "box")]
     drawn.sort(key=lambda box: (-int(box[0].get("y")), float(box[0].get("x"))))
     expected = sorted(model.boxes(min_width))
     assert len(drawn) == len(expected)
@@ -185,7 +165,7 @@ def check_boxes(svg, model, min_width, top):
         assert abs(float(rect.get("width")) - model.width(total)) < 0.0051
         assert rect.get("fill") == model.fill(own, total)
         check_label(group, name, model.change(own) > 0 and ranks.get(name), model.width(total))
-        assert group.find(SVG + "title").text.startswith(f"{name}{remark}\n")
+        assert hover_lines(group)[0] == name + remark
         assert ("vanished" in group.get("class")) == (remark == " (vanished)")
 
 
@@ -212,15 +192,9 @@ def check_change(text, change):
         check_number(text[1:], " pts", abs(change))
 
 
-def hover_numbers(line):
-    """Returns the change, and the percentages before and after."""
-    before, after, change = re.fullmatch(r"\w+: \S+ \((.*)\) → \S+ \((.*)\), (.*)", line).groups()
-    return [change, before, after]
-
-
 def check_hover(group, model, *all_counts):
     """Returns the numbers on the last line."""
-    for line, counts in zip(group.find(SVG + "title").text.split("\n")[1:], all_counts):
+    for line, counts in zip(hover_lines(group)[1:], all_counts):
         numbers = hover_numbers(line)
         check_change(numbers[0], model.change(counts))
         for number, part in zip(numbers[1:], model.parts(counts)):
@@ -333,22 +307,20 @@ def check_lists(svg, printed, model, top):
 
 
 def draw_and_check(before, after, min_width, top=99, work=None, unchanged=None, hidden=()):
-    for name, run in (("before", before), ("after", after)):
-        with open(name, "w") as file:
-            file.writelines(f"{';'.join(stack)} {count}\n" for stack, count in run)
-    options = ["-o", "graph.svg", "-n", str(top), "--min-width", str(min_width)]
+    options = ["-o", "graph.svg", "-n", top, "--min-width", min_width]
     if work:
         options += ["--work", "{}:{}".format(*work)]
     if unchanged:
         options += ["--unchanged", unchanged]
     for name in hidden:
         options += ["--hide", name]
-    printed = subprocess.check_output([os.environ["PROGRAM"], "before", "after", *options])
-    svg = ElementTree.parse("graph.svg").getroot()
+    lines = ([f"{';'.join(stack)} {count}" for stack, count in run] for run in (before, after))
+    printed = program.run(*lines, *options)
+    svg = picture.read("graph.svg")
 
     model = Model(before, after, work, unchanged, hidden)
     check_boxes(svg, model, min_width, top)
-    check_lists(svg, printed.decode(), model, top)
+    check_lists(svg, printed, model, top)
     return svg
 
 
@@ -386,7 +358,7 @@ def check_seed(seed):
     scale = rng.choice([1, 3, 10**15 + 37])
     longer = [(stack, count * scale) for stack, count in reversed(before)]
     svg = draw_and_check(before, longer, min_width)
-    assert {group.find(SVG + "rect").get("fill") for group in groups(svg, "box")} == {GRAY}
+    assert {rect_of(group).get("fill") for group in groups(svg, "box")} == {GRAY}
     assert not groups(svg, "culprit") and not groups(svg, "lost")
 
     # One function gets slower, and nothing else changes.
@@ -415,14 +387,14 @@ def check_seed_with_work(seed):
     longer = [(stack, count * scale) for stack, count in reversed(before)]
     for option in ({"work": work}, {"work": (1, scale)}, {"unchanged": unchanged}):
         svg = draw_and_check(before, longer, min_width, **option)
-        assert {group.find(SVG + "rect").get("fill") for group in groups(svg, "box")} == {GRAY}
+        assert {rect_of(group).get("fill") for group in groups(svg, "box")} == {GRAY}
         assert not groups(svg, "culprit")
 
     # One function gets faster or slower, and the others take as long as they did for each unit.
     changed, factor = rng.choice(NAMES), rng.choice([1, 2, 4, 50])
     after = [(stack, count * (factor if stack[-1] == changed else 3)) for stack, count in before]
     svg = draw_and_check(before, after, 0, work=(1, 3))
-    red = [group for group in groups(svg, "box") if group.find(SVG + "rect").get("fill") in REDS]
+    red = [group for group in groups(svg, "box") if rect_of(group).get("fill") in REDS]
     blamed = {tooltip(group)[0] for group in red + groups(svg, "culprit")}
     assert blamed <= ({changed} if factor > 3 else set())
 
@@ -449,14 +421,14 @@ def check_seed_with_hiding(seed):
     # Profiles that differ only in passing through hidden wrappers show no change.
     svg = draw_and_check(wrapped(rng, before), wrapped(rng, before * 3), min_width,
                          hidden=["traced", "retry"], **option)
-    assert {group.find(SVG + "rect").get("fill") for group in groups(svg, "box")} == {GRAY}
+    assert {rect_of(group).get("fill") for group in groups(svg, "box")} == {GRAY}
     assert not groups(svg, "culprit") and not groups(svg, "lost")
     assert all(group.get("class") == "box" for group in groups(svg, "box"))
 
     # A hidden function gets slower, and none of its callers is blamed.
     slow = before[0][0]
     svg = draw_and_check(before, before + [(slow, 500)], 0, hidden=[slow[-1]])
-    red = [group for group in groups(svg, "box") if group.find(SVG + "rect").get("fill") in REDS]
+    red = [group for group in groups(svg, "box") if rect_of(group).get("fill") in REDS]
     assert {tooltip(group)[0] for group in red + groups(svg, "culprit")} <= {slow[-1]}
 
 

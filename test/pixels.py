@@ -6,12 +6,13 @@ import re
 import shutil
 import struct
 import subprocess
-import xml.etree.ElementTree as ElementTree
 import zlib
 
-SVG = "{http://www.w3.org/2000/svg}"
-WIDTH, HEIGHT, ROW_HEIGHT = 1200, 200, 20
-GRAY, RED = "#e4e2de", "#c92f24"
+from support import picture, program
+from support.picture import GRAPH_WIDTH, GRAY, MARGIN, REDS, ROW_HEIGHT, WIDTH, rect_of, tooltip
+
+HEIGHT = 200  # The screenshot reaches the bottom of a graph with four rows.
+GRAPH_RIGHT = MARGIN + GRAPH_WIDTH
 
 BROWSER = shutil.which("chromium") or shutil.which("chromium-browser")
 if not BROWSER:
@@ -55,11 +56,7 @@ class View:
     """The top of the picture for these lines, with no boxes merged."""
 
     def __init__(self, before, after):
-        for name, lines in (("before", before), ("after", after)):
-            with open(name, "w") as file:
-                file.writelines(f"{line}\n" for line in lines)
-        command = [os.environ["PROGRAM"], "before", "after", "--min-width", "0", "-o", "graph.svg"]
-        subprocess.run(command, stdout=subprocess.DEVNULL, check=True)
+        program.run(before, after, "--min-width", 0, "-o", "graph.svg")
         # Hover text isn't painted, and Chromium takes time in the square of how much there is.
         with open("graph.svg") as whole, open("bare.svg", "w") as bare:
             bare.write(re.sub("<title>[^<]*</title>", "", whole.read()))
@@ -68,9 +65,8 @@ class View:
                         f"--window-size={WIDTH},{HEIGHT}", "--screenshot=graph.png", "bare.svg"],
                        capture_output=True, check=True, timeout=300)
         self.rows = read_png("graph.png")
-        groups = ElementTree.parse("graph.svg").iter(SVG + "g")
-        self.boxes = [group for group in groups if "box" in group.get("class").split()]
-        self.bottom = max(int(box.find(SVG + "rect").get("y")) for box in self.boxes)
+        self.boxes = picture.groups(picture.read("graph.svg"), "box")
+        self.bottom = max(int(rect_of(box).get("y")) for box in self.boxes)
 
     def color(self, row, left, right):
         """The average from `left` to `right` in a row of boxes, just above where labels go."""
@@ -83,8 +79,11 @@ def check_spread_regression(callers, samples):
     """The graph's right quarter is a gray row with a red row on it, in every column of pixels."""
     before = ["main;idle 3000"]
     view = View(before, before + [f"main;page{at};malloc {samples}" for at in range(1, callers + 1)])
-    for row, fill in ((2, GRAY), (3, RED)):
-        for x in range(891, 1179):
+    # The new calls have none of the first run and half of the second, and so a quarter of the width.
+    # The column at each end is left out, since a wide box's white outline may reach into it.
+    columns = range(GRAPH_RIGHT - GRAPH_WIDTH // 4 + 1, GRAPH_RIGHT - 1)
+    for row, fill in ((2, GRAY), (3, REDS[-1])):
+        for x in columns:
             seen = view.color(row, x, x + 1)
             for channel, wanted in zip(seen, channels(fill)):
                 assert abs(channel - wanted) <= 0.1 * (255 - wanted), (callers, row, x, seen)
@@ -102,19 +101,21 @@ def crowd(callers, idle, mix):
     return View(before, after)
 
 
-def hover_counts(box):
-    total = box.find(SVG + "title").text.split("\n")[1]
-    return [int(count) for count in re.findall(r"(\d+) \(", total.replace(",", ""))]
+def total_of(box):
+    _name, total, _own = tooltip(box)
+    return total
 
 
 def check_ink(view):
     """Each stretch of a row is about as far from white as its boxes' colors and widths make it."""
     stretch = 20
-    totals, inks = hover_counts(view.boxes[0]), {}
+    totals, inks = total_of(view.boxes[0]), {}
     for box in view.boxes:
-        rect = box.find(SVG + "rect")
+        rect = rect_of(box)
         row, left = (view.bottom - int(rect.get("y"))) // ROW_HEIGHT, float(rect.get("x"))
-        right = left + sum(count / total for count, total in zip(hover_counts(box), totals)) * 580
+        # The width comes from the average of the box's two shares, since it may be written as 0.00.
+        shares = [count / total for count, total in zip(total_of(box), totals)]
+        right = left + sum(shares) / 2 * GRAPH_WIDTH
         for start in range(int(left) // stretch * stretch, int(right) + 1, stretch):
             part = (min(right, start + stretch) - max(left, start)) / stretch
             ink = inks.setdefault((row, start), [0, 0, 0])
@@ -137,8 +138,10 @@ for callers, idle in ((60, 1100), (100, 1500), (200, 3000), (290, 4350), (2000, 
     for mix in ([GREW], [GREW, SHRANK, OWN], [GREW] + 9 * [OWN]):
         check_ink(crowd(callers, idle, mix))
 
-# Vanished calls aren't blank either, nor do they cover up the new calls between them.
+# Vanished calls aren't blank either, nor do they cover up the new calls between them. The crowd
+# is to the right of `idle`, and so fills this stretch near the end of the top row.
+NEAR_END = (3, GRAPH_RIGHT - 30, GRAPH_RIGHT - 10)
 for callers, idle in ((2000, 30_000), (15_000, 1_400_000)):
-    assert max(crowd(callers, idle, [[(";old", 10, 0)]]).color(3, 1150, 1170)) < 230
-    red, _, blue = crowd(callers, idle, [[(";old", 10, 0), (";new", 0, 10)]]).color(3, 1150, 1170)
+    assert max(crowd(callers, idle, [[(";old", 10, 0)]]).color(*NEAR_END)) < 230
+    red, _, blue = crowd(callers, idle, [[(";old", 10, 0), (";new", 0, 10)]]).color(*NEAR_END)
     assert red - blue > 40, (callers, red, blue)
