@@ -175,7 +175,7 @@ The proofs are about runs that finish. They don't rule out an overflow, an index
 or a stack that's too deep, each of which is checked at run time and would stop the program.
 
 These are only tested, mostly by reading the SVG and the printed lists back and comparing them with
-an exact model (test/model.py):
+an exact model (test/support/model.py):
 - reading and parsing the files and `--work`, and passing the options and each step's results on to
   the next;
 - writing it all out: pixels, color codes, percentages, labels, headings, the line about the work,
