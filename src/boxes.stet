@@ -4,7 +4,8 @@ import ./chains { Trail }
 import ./counts { Counts, Runs, Totals, Work }
 import ./given { has_same_proportions, never_rose_itself }
 import ./measure { Measure }
-import ./profiles { Comparison, Stack, after_in, are_in_order, are_steady, before_in, total_of }
+import ./profiles { Comparison }
+import ./stacks { Stack, after_in, are_in_order, are_steady, before_in, total_of }
 
 // `merged` stands for that many tiny children of one caller, and all that they call.
 pub type Label = all | function(Text) | merged(Size)

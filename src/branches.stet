@@ -1,6 +1,6 @@
 // Splits the stacks that pass through a call by what it calls next. The boxes and the vanished
 // calls are both found this way.
-import ./profiles { Stack, are_in_order }
+import ./stacks { Stack, are_in_order }
 
 // The stacks whose frame at `depth` is `callee`. If that's none, they're those that end before it.
 pub spec fn calling(stacks: [Stack], depth: Int, callee: Text?) -> List<Stack> {

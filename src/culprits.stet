@@ -4,7 +4,8 @@
 // up over all of its callers. Time in what it calls never counts against it.
 import ./counts { Counts, Work }
 import ./given { has_same_proportions, never_rose_itself }
-import ./profiles { Comparison, Stack, after_in, are_steady, before_in, own_after, own_before }
+import ./profiles { Comparison }
+import ./stacks { Stack, after_in, are_steady, before_in, own_after, own_before }
 
 pub data Culprit { name: Text, own: Counts }
 

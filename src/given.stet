@@ -3,8 +3,9 @@
 // hiding and folding. Only claims use it.
 import ./counts { Side, Work }
 import ./hiding { shortened }
-import ./profiles { Comparison, Stack, after_in, are_steady, before_in, folding_to, is_sampled }
+import ./profiles { Comparison }
 import ./recursion { passes_through_its_fold }
+import ./stacks { Stack, after_in, are_steady, before_in, folding_to, is_sampled }
 
 spec fn nothing() -> Set<Text> { Set() }
 

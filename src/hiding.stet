@@ -2,7 +2,7 @@
 //
 // The last call always stays. The samples are that function's own, and if they went to its caller,
 // the caller would be blamed when they grow.
-import ./folded { Frames }
+import ./parsing { Frames }
 
 // What `shorten` returns.
 pub spec fn shortened(frames: [Text], hidden: Set<Text>) -> List<Text> {

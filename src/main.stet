@@ -3,8 +3,8 @@ import cli
 import io
 import system
 import ./counts { Side, Work }
-import ./folded
 import ./measure { Basis }
+import ./parsing
 import ./picture
 import ./profiles { Comparison, Tally }
 import ./report { Report }
@@ -71,13 +71,13 @@ fn read_profile(edit tally: Tally, side: Side, input: cli.FileOrDash) {
   var line_number = 0
   io.reader_or_stdin(input.path()).each_line(bytes => {
     line_number += 1
-    if folded.parse_line(bytes.utf8_lossy()) is some(line) {
+    if parsing.parse_line(bytes.utf8_lossy()) is some(line) {
       tally.add(side, line.frames, line.count)
     }
   }) catch e {
     place = "{input.text()}:{line_number}"
     fail match e {
-      folded.BadLine(problem) => Failure.bad_profile("{place}: {problem.message}")
+      parsing.BadLine(problem) => Failure.bad_profile("{place}: {problem.message}")
       profiles.TooManySamples(_) =>
         Failure.bad_profile("{place}: the counts add up to over 2^63 - 1")
       io.Error(reason) => Failure.cannot_start("{reason}")

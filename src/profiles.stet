@@ -1,56 +1,13 @@
 // Merges the two profiles into one list of folded stacks, each with its count in both runs.
 import ./chains { Chains }
 import ./counts { Count, Counts, Side, Totals, Work }
-import ./folded { Frames }
 import ./hiding { shorten, shortened }
 import ./measure { Basis, Measure }
-import ./recursion { fold, fold_of, passes_through }
-
-pub data Stack { frames: Frames, counts: Counts }
-
-// The function that was running, to which these samples belong.
-pub fn Stack.running(self) -> Str { @frames[@frames.size - 1] }
-
-pub spec fn Stack.rose(self, work: Work) -> Bool { work.rose(@counts.before, @counts.after) }
-
-pub spec fn before_in(stacks: [Stack]) -> Int { stacks.sum(stack => stack.counts.before) }
-pub spec fn after_in(stacks: [Stack]) -> Int { stacks.sum(stack => stack.counts.after) }
-
-// The samples in which function `name` was the one running.
-pub spec fn own_before(stacks: [Stack], name: Str) -> Int {
-  stacks.sum(stack => if stack.frames.last() == name { stack.counts.before } else { 0 })
-}
-
-pub spec fn own_after(stacks: [Stack], name: Str) -> Int {
-  stacks.sum(stack => if stack.frames.last() == name { stack.counts.after } else { 0 })
-}
-
-// The samples whose stack has function `name` anywhere, each counted once.
-spec fn inside_before(stacks: [Stack], name: Text) -> Int {
-  stacks.sum(stack => if stack.frames.has(name) { stack.counts.before } else { 0 })
-}
-
-spec fn inside_after(stacks: [Stack], name: Text) -> Int {
-  stacks.sum(stack => if stack.frames.has(name) { stack.counts.after } else { 0 })
-}
-
-// The stack that a line of a profile is drawn as. Hiding comes before folding.
-pub spec fn Stack.folded(self, hidden: Set<Text>) -> List<Text> {
-  fold_of(shortened(@frames, hidden))
-}
-
-// Whether a line makes this chain of calls, once the hidden functions are out of it.
-pub spec fn Stack.reaches(self, hidden: Set<Text>, chain: [Text]) -> Bool {
-  passes_through(shortened(@frames, hidden), chain)
-}
-
-pub spec fn folding_to(lines: [Stack], hidden: Set<Text>, frames: [Text]) -> List<Stack> {
-  lines.filter(line => line.folded(hidden) == frames)
-}
-
-// Whether any sample of this run was taken inside this chain of calls.
-pub spec fn is_sampled(lines: [Stack], hidden: Set<Text>, side: Side, chain: [Text]) -> Bool {
-  any line in lines { line.counts.of_run(side) > 0 and line.reaches(hidden, chain) }
+import ./parsing { Frames }
+import ./recursion { fold, fold_of }
+import ./stacks {
+  Stack, after_in, are_in_order, are_steady, before_in, folding_to, inside_after, inside_before,
+  is_sampled, own_after, own_before, samples_inside, sort_stacks,
 }
 
 // Whether `dropped` has each sampled chain that folding took out, and none that wasn't sampled.
@@ -68,26 +25,6 @@ spec fn were_dropped(dropped: Chains, lines: [Stack], hidden: Set<Text>) -> Bool
       }
     }
   }
-}
-
-pub fn total_of(stacks: [Stack]) -> Counts {
-  claim result.before == stacks.sum(stack => stack.counts.before)
-  claim result.after == stacks.sum(stack => stack.counts.after)
-
-  var total = Counts {}
-  for stack in stacks { total = total.plus(stack.counts) }
-  total
-}
-
-// Each stack appears once, and they're sorted, so those that begin alike are neighbors.
-pub spec fn are_in_order(stacks: [Stack]) -> Bool {
-  every later in 0..stacks.size {
-    every earlier in 0..later { stacks[earlier].frames < stacks[later].frames }
-  }
-}
-
-pub spec fn are_steady(stacks: [Stack], work: Work) -> Bool {
-  every stack in stacks { work.is_steady(stack.counts) }
 }
 
 // Whether every folded stack is the same share of both runs, yet the same work takes another time.
@@ -335,40 +272,11 @@ fn work_done(stacks: [Stack], totals: Totals, basis: Basis) -> Work {
   }
 }
 
-fn samples_inside(stacks: [Stack], name: Text) -> Counts {
-  claim result.before == inside_before(stacks, name) and result.after == inside_after(stacks, name)
-
-  var total = Counts {}
-  for stack in stacks {
-    if stack.frames.has(name) { total = total.plus(stack.counts) }
-  }
-
-  total
-}
-
 fn changed_alike(stacks: [Stack], measure: Measure) -> Bool {
   claim result == all_changed_alike(stacks, measure.totals, measure.work)
 
   lengths = measure.totals.as_work()
   measure.overall_growth() != 0 and stacks.all(stack => lengths.growth(stack.counts) == 0)
-}
-
-fn sort_stacks(edit stacks: [Stack]) {
-  proved require stacks.all_distinct(stack => stack.frames)
-  claim is_permutation(stacks, old stacks)
-  claim are_in_order(stacks)
-  claim every name: Text {
-    own_before(stacks, name) == own_before(old stacks, name)
-      and own_after(stacks, name) == own_after(old stacks, name)
-  }
-
-  claim every name: Text {
-    inside_before(stacks, name) == inside_before(old stacks, name)
-      and inside_after(stacks, name) == inside_after(old stacks, name)
-  }
-
-  prove is_strict_weak_order(stacks, (a, b) => a.frames < b.frames)
-  stacks.sort_with((a, b) => a.frames < b.frames)
 }
 
 proof fn same_own_samples(stacks: [Stack], entries: [MapEntry<List<Text>, Counts>], name: Text) {

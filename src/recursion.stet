@@ -3,7 +3,7 @@
 // A run of calls that repeats straight away is kept once: a;a;a becomes a, and a;b;a;b;c becomes
 // a;b;c. It would be simpler to jump back to a function whenever it's seen again, but that drops
 // the calls in between, and they needn't be recursion at all, as in next;auth;next;handler.
-import ./folded { Frames }
+import ./parsing { Frames }
 import ./repeats { Folding, repeats, without_repeat }
 
 spec fn has_no_repeat(frames: [Text]) -> Bool {

@@ -3,7 +3,8 @@ import unicode
 import ./counts { Counts, Work }
 import ./culprits { Culprit, Sums, outranks, own_samples_rose }
 import ./measure { Measure }
-import ./profiles { Comparison, Stack }
+import ./profiles { Comparison }
+import ./stacks { Stack }
 import ./vanished { VanishedCall, vanished_calls }
 import ./wording
 

@@ -3,7 +3,8 @@ import ./branches { begin_alike, branches, callee_of, calling }
 import ./chains { Trail }
 import ./counts { Count, Counts }
 import ./given { has_same_proportions }
-import ./profiles { Comparison, Stack, after_in, are_in_order, before_in, total_of }
+import ./profiles { Comparison }
+import ./stacks { Stack, after_in, are_in_order, before_in, total_of }
 
 // `samples` includes all that the call went on to call, which isn't listed again.
 pub data VanishedCall { name: Text, callers: List<Text>, samples: Count }

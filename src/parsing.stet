@@ -1,4 +1,4 @@
-// The folded stack format. Each line lists a chain of calls from the outermost to the innermost,
+// Reads the lines of a profile. Each lists a chain of calls from the outermost to the innermost,
 // and then how often it was sampled, as in "main;parse;lex 12".
 import ./counts { Count }
 
