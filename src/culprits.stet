@@ -89,12 +89,10 @@ pub fn rank(comparison: Comparison) -> List<Culprit> {
 
   // Whatever the others did, a function isn't ranked unless it takes longer for the work given.
   claim every culprit in result {
-    comparison.requested.work.rose(
-      own_before(comparison.given, culprit.name),
-      own_after(comparison.given, culprit.name),
-    )
+    comparison.stated_work()
+      .rose(own_before(comparison.given, culprit.name), own_after(comparison.given, culprit.name))
   } by {
-    if comparison.measure != comparison.requested {
+    if comparison.changed_alike() {
       no_rise_adds_up(comparison.stacks, comparison.measure.work, culprit.name)
     }
   }

@@ -40,7 +40,7 @@ pub spec fn has_same_proportions(comparison: Comparison) -> Bool {
 pub spec fn never_rose_itself(comparison: Comparison, name: Text) -> Bool {
   every line in comparison.given {
     if line.frames.last() == name {
-      growth_in(lines_like(comparison.given, line, nothing()), comparison.requested.work) <= 0
+      growth_in(lines_like(comparison.given, line, nothing()), comparison.stated_work()) <= 0
     }
   }
 }
@@ -128,8 +128,8 @@ pub proof fn folding_invents_no_rise(comparison: Comparison, name: Text) {
     every stack in comparison.stacks { stack.frames.last() != name or not stack.rose(work) }
   }
 
-  // If the measure isn't the one that was requested, everything changed alike and nothing rose.
-  if never_rose_itself(comparison, name) and comparison.measure == comparison.requested {
+  // If everything changed alike, the measure is shares, and none of those rose.
+  if never_rose_itself(comparison, name) and not comparison.changed_alike() {
     prove every stack in comparison.stacks {
       if stack.frames.last() == name { not stack.rose(work) }
     } by {

@@ -8,6 +8,7 @@ import ./parsing
 import ./picture
 import ./profiles { Comparison, Tally }
 import ./report { Report }
+import ./workload
 
 // Merges two profiles into one flame graph, as SVG, and ranks the functions whose share grew. Each
 // line of a profile is a folded stack and its count, such as "main;parse;lex 12". Given the work
@@ -102,7 +103,7 @@ fn read_profiles(options: Options) -> Comparison {
     fail match e {
       profiles.NoSamples { side } =>
         Failure.bad_profile("{options.input(side).text()}: the profile has no samples")
-      profiles.NoWork { side, function } => Failure.cannot_start(
+      workload.NoWork { side, function } => Failure.cannot_start(
         "--unchanged: {options.input(side).text()} has no samples in {function}"
       )
     }

@@ -39,15 +39,14 @@ pub fn draw(comparison: Comparison, report: Report, settings: Settings) -> Text 
 
 // The lines below the title, which have `room` pixels.
 fn notes_on(report: Report, room: F64) -> List<Html> {
-  measure = report.requested
-  lengths = wording.run_lengths(measure.totals)
+  lengths = wording.run_lengths(report.measure.totals)
   widths: Html = "A box's width is its average share of the two runs."
-  if measure.basis is :shares { return ["{lengths}. {widths}"] }
+  workload = report.workload else return ["{lengths}. {widths}"]
 
   var notes: List<Html> = ["{lengths}."]
-  work = [wording.work_done(measure, columns_in(room)), wording.overall_change(measure)]
+  work = [wording.work_sentence(workload, columns_in(room)), wording.time_sentence(workload)]
   for line in wrap(work, room) { notes.push("{line}") }
-  whole = if report.changed_alike() {
+  whole = if workload.changed_alike {
     "the whole of each run, since everything changed alike"
   } else {
     "the time that a unit of work took before"
@@ -76,7 +75,7 @@ fn legend(report: Report, y: Int) -> Html {
   top = y - 11
   swatches = Shade.all.map(shade => swatch(left + Int(shade) * 24, top, shade))
   """
-    <text class="note" x="{margin}" y="{y}">Own {wording.quantity(report.requested)}: shrank</text>
+    <text class="note" x="{margin}" y="{y}">Own {wording.quantity(report.workload)}: shrank</text>
     {swatches}<text class="note" x="{right + 8}" y="{y}">grew</text>
     <g class="vanished"><rect x="{right + 70}" y="{top}" width="23" height="14" rx="2"/></g>
     <text class="note" x="{right + 101}" y="{y}">vanished</text>

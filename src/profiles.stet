@@ -7,8 +7,9 @@ import ./parsing { Frames }
 import ./recursion { fold, fold_of }
 import ./stacks {
   Stack, after_in, are_in_order, are_steady, before_in, folding_to, inside_after, inside_before,
-  is_sampled, own_after, own_before, samples_inside, sort_stacks,
+  is_sampled, own_after, own_before, sort_stacks,
 }
+import ./workload { Workload, all_changed_alike, choose_measure, workload_of }
 
 // Whether `dropped` has each sampled chain that folding took out, and none that wasn't sampled.
 spec fn were_dropped(dropped: Chains, lines: [Stack], hidden: Set<Text>) -> Bool {
@@ -27,21 +28,15 @@ spec fn were_dropped(dropped: Chains, lines: [Stack], hidden: Set<Text>) -> Bool
   }
 }
 
-// Whether every folded stack is the same share of both runs, yet the same work takes another time.
-pub spec fn all_changed_alike(stacks: [Stack], totals: Totals, work: Work) -> Bool {
-  are_steady(stacks, totals.as_work()) and totals.after * work.before != totals.before * work.after
-}
-
 // `given` has the lines of both profiles as they were read, unfolded and unmerged, so that claims
 // can start from those. It isn't kept at run time. `stacks` are what's left once the `hidden`
 // functions are out of them, and `dropped` has the chains of calls that folding then took out.
 //
-// The boxes and the lists go by `measure`. That's the `requested` one, unless everything changed
-// alike, which points at the machine and not at a function. Then they go by shares.
+// The boxes and the lists always go by `measure`. There's a `workload` if the user gave the work.
 pub type Comparison {
   pub readonly stacks: List<Stack>,
   pub readonly totals: Totals,
-  pub readonly requested: Measure,
+  pub readonly workload: Workload?,
   pub readonly measure: Measure,
   pub readonly hidden: Set<Text>,
   pub readonly dropped: Chains,
@@ -66,19 +61,27 @@ pub type Comparison {
     line.counts == Counts {} or any stack in @stacks { stack.frames == line.folded(@hidden) }
   }
   claim were_dropped(@dropped, @given, @hidden)
-  claim @requested.totals == @totals
-  claim match @requested.basis {
-    :shares => @requested.work == @totals.as_work()
-    :work(work) => @requested.work == work
-    :unchanged(name) => @requested.work.before == inside_before(@given, name)
-      and @requested.work.after == inside_after(@given, name)
+  claim if @workload is some(workload) {
+    workload.changed_alike == all_changed_alike(@stacks, @totals, workload.work)
+      and match workload.basis {
+        :shares => false
+        :work(work) => workload.work == work
+        :unchanged(name) => workload.work.before == inside_before(@given, name)
+          and workload.work.after == inside_after(@given, name)
+      }
   }
   claim @measure
-    == if all_changed_alike(@stacks, @totals, @requested.work) {
-      Measure.by_share(@totals)
+    == if @workload is some(workload) and not workload.changed_alike {
+      Measure { totals: @totals, work: workload.work, basis: workload.basis }
     } else {
-      @requested
+      Measure.by_share(@totals)
     }
+
+// The work that the user gave, even if everything changed alike, or else the runs' lengths.
+pub spec fn Comparison.stated_work(self) -> Work { @workload?.work else @totals.as_work() }
+
+// Whether there's a workload in which everything changed alike.
+pub spec fn Comparison.changed_alike(self) -> Bool { @workload?.changed_alike else false }
 
 pub spec fn Comparison.is_sampled(self, side: Side, chain: [Text]) -> Bool {
   is_sampled(@given, @hidden, side, chain)
@@ -86,7 +89,6 @@ pub spec fn Comparison.is_sampled(self, side: Side, chain: [Text]) -> Bool {
 
 pub data TooManySamples {}
 pub data NoSamples { side: Side }
-pub data NoWork { side: Side, function: Text }
 
 // The samples that have been read so far, with the `hidden` functions taken out of their stacks.
 pub type Tally {
@@ -215,7 +217,7 @@ pub fn Tally.finish(take self, basis: Basis = :shares) -> Comparison {
   claim if succeeds {
     result.given == old @given
       and identical(result.hidden, old @hidden)
-      and result.requested.basis == basis
+      and (result.workload?.basis else :shares) == basis
   }
 
   if @total.before == 0 { fail NoSamples { side: :before } }
@@ -246,37 +248,16 @@ pub fn Tally.finish(take self, basis: Basis = :shares) -> Comparison {
   prove stacks.all_distinct(stack => stack.frames)
   sort_stacks(edit stacks)
   totals = Totals { before: @total.before, after: @total.after }
-  requested = Measure { totals, work: work_done(stacks, totals, basis), basis }
-  measure = if changed_alike(stacks, requested) { Measure.by_share(totals) } else { requested }
+  workload = workload_of(stacks, totals, basis)
   Comparison {
     stacks,
     totals,
-    requested,
-    measure,
+    workload,
+    measure: choose_measure(totals, workload),
     hidden: take @hidden,
     dropped: take @dropped,
     given: @given,
   }
-}
-
-fn work_done(stacks: [Stack], totals: Totals, basis: Basis) -> Work {
-  match basis {
-    :shares => totals.as_work()
-    :work(work) => work
-    :unchanged(function) => {
-      inside = samples_inside(stacks, function)
-      if inside.before == 0 { fail NoWork { side: :before, function } }
-      if inside.after == 0 { fail NoWork { side: :after, function } }
-      Work { before: inside.before, after: inside.after }
-    }
-  }
-}
-
-fn changed_alike(stacks: [Stack], measure: Measure) -> Bool {
-  claim result == all_changed_alike(stacks, measure.totals, measure.work)
-
-  lengths = measure.totals.as_work()
-  measure.overall_growth() != 0 and stacks.all(stack => lengths.growth(stack.counts) == 0)
 }
 
 proof fn same_own_samples(stacks: [Stack], entries: [MapEntry<List<Text>, Counts>], name: Text) {

@@ -7,13 +7,15 @@ import ./profiles { Comparison }
 import ./stacks { Stack }
 import ./vanished { VanishedCall, vanished_calls }
 import ./wording
+import ./workload { Workload }
 
 // `callers` leads to the place where the culprit grew most.
 pub data Finding { culprit: Culprit, callers: List<Text>, may_be_noise: Bool }
 
-// The counts include those that were left off the lists. The measures are the Comparison's.
+// The counts include those that were left off the lists. The workload and the measure are the
+// Comparison's.
 pub type Report {
-  pub readonly requested: Measure,
+  pub readonly workload: Workload?,
   pub readonly measure: Measure,
   pub readonly findings: List<Finding>,
   pub readonly culprit_count: Size,
@@ -33,7 +35,7 @@ spec fn grew_most_in(stack: Stack, name: Text, stacks: [Stack], work: Work) -> B
 // Keeps the first `top` culprits, and as many vanished calls.
 pub fn Report.new(comparison: Comparison, top: Size) -> Report {
   spec ranking = culprits.rank(comparison)
-  claim result.requested == comparison.requested and result.measure == comparison.measure
+  claim result.workload == comparison.workload and result.measure == comparison.measure
   claim result.culprit_count == ranking.size and result.findings.size == min(top, ranking.size)
   claim every at, finding in result.findings { finding.culprit == ranking[at] }
 
@@ -96,7 +98,7 @@ pub fn Report.new(comparison: Comparison, top: Size) -> Report {
 
   gone = vanished_calls(comparison)
   Report {
-    requested: comparison.requested,
+    workload: comparison.workload,
     measure,
     findings,
     culprit_count: ranked.size,
@@ -150,11 +152,12 @@ pub fn Report.ranks(self) -> Map<Text, Int> {
   ranks
 }
 
-pub fn Report.changed_alike(self) -> Bool { @measure != @requested }
-
 pub fn Report.culprits_heading(self) -> Text {
-  if @changed_alike() { return "Everything changed alike, so no function is ranked" }
-  quantity = wording.quantity(@measure)
+  if @workload is some(workload) and workload.changed_alike {
+    return "Everything changed alike, so no function is ranked"
+  }
+
+  quantity = wording.quantity(@workload)
   if @culprit_count == 0 { return "No function's own {quantity} grew" }
   "Likely culprits, by growth in their own {quantity}{portion(@findings.size, @culprit_count)}"
 }
@@ -179,8 +182,8 @@ fn portion(shown: Size, all: Size) -> Text {
 
 pub fn Report.text(self) -> Text {
   var text = "{wording.run_lengths(@measure.totals)}\n"
-  if @requested.basis is not :shares {
-    text.add("{wording.work_done(@requested)} {wording.overall_change(@requested)}\n")
+  if @workload is some(workload) {
+    text.add("{wording.work_sentence(workload)} {wording.time_sentence(workload)}\n")
   }
 
   text.add("\n{@culprits_heading()}\n")

@@ -4,11 +4,12 @@ import unicode
 import ./counts { Counts, Totals, Work }
 import ./fraction { Fraction }
 import ./measure { Measure }
+import ./workload { Workload }
 
 const brief_size = 7
 
-// A part of the whole that isn't zero is never written as zero. If it `is_brief`, the number has
-// at most `brief_size` characters.
+// A part of the whole, without its sign. One that isn't zero is never written as zero. If it
+// `is_brief`, the number has at most `brief_size` characters.
 pub fn percent(part: Fraction, is_brief: Bool = false) -> Text {
   if part.numerator == 0 { "0%" } else { "{magnitude(part, is_brief)}%" }
 }
@@ -55,24 +56,24 @@ pub fn run_lengths(totals: Totals) -> Text {
 }
 
 // What a function is judged by, as in "own share".
-pub fn quantity(measure: Measure) -> Str {
-  if measure.basis is :shares { "share" } else { "time" }
+pub fn quantity(workload: Workload?) -> Str {
+  if workload is none { "share" } else { "time" }
 }
 
 // A function's name is cut short if the sentence would take more than `columns`.
-pub fn work_done(measure: Measure, columns: Int = Int.max_value()) -> Text {
-  Work { before, after } = measure.work
+pub fn work_sentence(workload: Workload, columns: Int = Int.max_value()) -> Text {
+  Work { before, after } = workload.work
   amounts = "Work: {before.with_commas()} before, {after.with_commas()} after"
-  :unchanged(name) = measure.basis else return "{amounts}."
+  :unchanged(name) = workload.basis else return "{amounts}."
   name_room = columns - "{amounts} (samples in ).".size
   "{amounts} (samples in {unicode.truncate(printf.replace_control_chars(name), name_room)})."
 }
 
-pub fn overall_change(measure: Measure) -> Text {
-  growth = measure.overall_growth()
-  if growth == 0 { return "The same work takes the same time." }
-  direction = if growth > 0 { "more" } else { "less" }
-  "The same work takes {percent(measure.change(growth.abs()))} {direction} time."
+pub fn time_sentence(workload: Workload) -> Text {
+  overall = workload.overall_change
+  if overall.numerator == 0 { return "The same work takes the same time." }
+  direction = if overall.numerator > 0 { "more" } else { "less" }
+  "The same work takes {percent(overall)} {direction} time."
 }
 
 // What goes after a name in either list.
