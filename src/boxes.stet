@@ -1,10 +1,10 @@
 // The tree of boxes that the graph draws, with the children that are too small to see merged.
 import ./branches { begin_alike, branches, callee_of, calling, comes_before }
 import ./chains { Trail }
+import ./comparison { Comparison }
 import ./counts { Counts, Runs, Totals, Work }
 import ./given { has_same_proportions, never_rose_itself }
 import ./measure { Measure }
-import ./profiles { Comparison }
 import ./stacks { Stack, after_in, are_in_order, are_steady, before_in, total_of }
 
 // `merged` stands for that many tiny children of one caller, and all that they call.

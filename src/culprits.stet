@@ -2,9 +2,9 @@
 //
 // A function is judged by its own samples, which are those in which it was the one running, added
 // up over all of its callers. Time in what it calls never counts against it.
+import ./comparison { Comparison }
 import ./counts { Counts, Work }
 import ./given { has_same_proportions, never_rose_itself }
-import ./profiles { Comparison }
 import ./stacks { Stack, after_in, are_steady, before_in, own_after, own_before }
 
 pub data Culprit { name: Text, own: Counts }

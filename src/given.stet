@@ -1,9 +1,9 @@
 // SPEC.md's rules speak of the profiles as they're given, where a stack may be on many lines and
 // nothing is hidden or folded yet. This states their conditions that way, and carries them through
 // hiding and folding. Only claims use it.
+import ./comparison { Comparison }
 import ./counts { Side, Work }
 import ./hiding { shortened }
-import ./profiles { Comparison }
 import ./recursion { passes_through_its_fold }
 import ./stacks { Stack, after_in, are_steady, before_in, folding_to, is_sampled }
 

@@ -1,8 +1,9 @@
 // Builds comparisons for the other modules' tests.
 import ./boxes { MinWidth }
+import ./comparison { Comparison }
 import ./counts { Work }
 import ./measure { Basis }
-import ./profiles { Comparison, Tally }
+import ./tally { Tally }
 
 pub const no_merging = MinWidth { pixels: 0, graph_width: 1000 }
 

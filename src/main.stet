@@ -2,13 +2,14 @@
 import cli
 import io
 import system
+import ./comparison { Comparison }
 import ./counts { Side, Work }
 import ./measure { Basis }
 import ./parsing
 import ./picture
-import ./profiles { Comparison, Tally }
 import ./report { Report }
-import ./workload
+import ./tally { NoSamples, Tally, TooManySamples }
+import ./workload { NoWork }
 
 // Merges two profiles into one flame graph, as SVG, and ranks the functions whose share grew. Each
 // line of a profile is a folded stack and its count, such as "main;parse;lex 12". Given the work
@@ -79,8 +80,7 @@ fn read_profile(edit tally: Tally, side: Side, input: cli.FileOrDash) {
     place = "{input.text()}:{line_number}"
     fail match e {
       parsing.BadLine(problem) => Failure.bad_profile("{place}: {problem.message}")
-      profiles.TooManySamples(_) =>
-        Failure.bad_profile("{place}: the counts add up to over 2^63 - 1")
+      TooManySamples(_) => Failure.bad_profile("{place}: the counts add up to over 2^63 - 1")
       io.Error(reason) => Failure.cannot_start("{reason}")
     }
   }
@@ -101,9 +101,9 @@ fn read_profiles(options: Options) -> Comparison {
   for side in Side.all { read_profile(edit tally, side, options.input(side)) }
   tally.finish(basis) catch e {
     fail match e {
-      profiles.NoSamples { side } =>
+      NoSamples { side } =>
         Failure.bad_profile("{options.input(side).text()}: the profile has no samples")
-      workload.NoWork { side, function } => Failure.cannot_start(
+      NoWork { side, function } => Failure.cannot_start(
         "--unchanged: {options.input(side).text()} has no samples in {function}"
       )
     }

@@ -1,9 +1,9 @@
 // The whole SVG image: a heading, a legend, the graph and the tables.
 import markup
 import ./boxes { MinWidth }
+import ./comparison { Comparison }
 import ./drawing { columns_in, fit, margin, wrap }
 import ./graph { Graph }
-import ./profiles { Comparison }
 import ./report { Report }
 import ./shades { Shade }
 import ./tables

@@ -19,6 +19,7 @@ spec fn calls(frames: [Text], caller: Text, callee: Text) -> Bool {
 // What `fold` returns. After each frame, it drops the shortest run that now comes twice at the end.
 pub spec fn fold_of(frames: [Text]) -> List<Text> {
   claim result.last() == frames.last() and result.size <= frames.size
+  claim every name: Text { result.has(name) == frames.has(name) }
 
   name = frames.last() else return []
   without_repeat(fold_of(frames[..frames.size - 1]) + [name], 1)

@@ -1,9 +1,9 @@
 // What a comparison found, as it's told to the user.
 import unicode
+import ./comparison { Comparison }
 import ./counts { Counts, Work }
 import ./culprits { Culprit, Sums, outranks, own_samples_rose }
 import ./measure { Measure }
-import ./profiles { Comparison }
 import ./stacks { Stack }
 import ./vanished { VanishedCall, vanished_calls }
 import ./wording

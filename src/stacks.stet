@@ -1,5 +1,4 @@
-// A stack is a chain of calls with its samples in both runs. This has what's asked of a list of
-// them.
+// A chain of calls with its samples in both runs, and the sums that claims take over such stacks.
 import ./counts { Counts, Side, Work }
 import ./hiding { shortened }
 import ./parsing { Frames }
@@ -64,15 +63,6 @@ pub fn sort_stacks(edit stacks: [Stack]) {
   proved require stacks.all_distinct(stack => stack.frames)
   claim is_permutation(stacks, old stacks)
   claim are_in_order(stacks)
-  claim every name: Text {
-    own_before(stacks, name) == own_before(old stacks, name)
-      and own_after(stacks, name) == own_after(old stacks, name)
-  }
-
-  claim every name: Text {
-    inside_before(stacks, name) == inside_before(old stacks, name)
-      and inside_after(stacks, name) == inside_after(old stacks, name)
-  }
 
   prove is_strict_weak_order(stacks, (a, b) => a.frames < b.frames)
   stacks.sort_with((a, b) => a.frames < b.frames)

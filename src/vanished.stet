@@ -1,9 +1,9 @@
 // Finds the calls that were sampled before, and not at all after.
 import ./branches { begin_alike, branches, callee_of, calling }
 import ./chains { Trail }
+import ./comparison { Comparison }
 import ./counts { Count, Counts }
 import ./given { has_same_proportions }
-import ./profiles { Comparison }
 import ./stacks { Stack, after_in, are_in_order, before_in, total_of }
 
 // `samples` includes all that the call went on to call, which isn't listed again.
