@@ -5,7 +5,7 @@ import ./comparison { Comparison }
 import ./counts { Counts, Runs, Totals, Work }
 import ./given { has_same_proportions, never_rose_itself }
 import ./measure { Measure }
-import ./stacks { Stack, after_in, are_in_order, are_steady, before_in, total_of }
+import ./stacks { Stack, after_in, are_in_order, are_steady, before_in, never_rose_in, total_of }
 
 // `merged` stands for that many tiny children of one caller, and all that they call.
 pub type Label = all | function(Text) | merged(Size)
@@ -52,10 +52,6 @@ spec fn FlameBox.is_steady(self, work: Work) -> Bool {
 spec fn FlameBox.blames(self, name: Text, work: Work) -> Bool {
   (@label == :function(name) and work.rose(@own.before, @own.after))
     or any child in @children { child.blames(name, work) }
-}
-
-spec fn never_rose_in(stacks: [Stack], name: Text, work: Work) -> Bool {
-  every stack in stacks { stack.frames.last() != name or not stack.rose(work) }
 }
 
 // A stack's samples are a box's own only if the stack ends there.
@@ -133,21 +129,17 @@ pub fn build(comparison: Comparison, min_width: MinWidth) -> FlameBox {
   claim result.total.after == comparison.totals.after
 
   // Profiles with identical proportions show no change.
-  claim if are_steady(comparison.stacks, comparison.totals.as_work()) { result.is_steady(work) }
-  claim if has_same_proportions(comparison) { result.is_steady(work) }
-
-  // A caller is never blamed for growth that belongs wholly to what it calls.
-  claim every name: Text {
-    if never_rose_in(comparison.stacks, name, work) { not result.blames(name, work) }
+  claim if has_same_proportions(comparison) { result.is_steady(work) } by {
+    given.folding_invents_no_change(comparison)
   }
 
+  // A caller is never blamed for growth that belongs wholly to what it calls.
   claim every name: Text {
     if never_rose_itself(comparison, name) { not result.blames(name, work) }
   } by {
     given.folding_invents_no_rise(comparison, name)
   }
 
-  proof given.folding_invents_no_change(comparison)
   runs = Runs { before: true, after: true }
   trail = comparison.dropped.trail()
   box_of(:all, runs, trail, comparison.stacks, 0, comparison.measure, comparison.hidden, min_width)
@@ -172,11 +164,8 @@ fn box_of(
     depth > 0 and every stack in stacks { stack.frames[depth - 1] == name }
   }
 
+  // These are the steps toward the rules on `build`, for one box and all that rest on it.
   claim result.label == label and result.shows(stacks, depth, totals, min_width)
-  claim result.total.before == stacks.sum(stack => stack.counts.before)
-  claim result.total.after == stacks.sum(stack => stack.counts.after)
-  claim result.own.before == stacks.sum(stack => own_part(stack, depth).before)
-  claim result.own.after == stacks.sum(stack => own_part(stack, depth).after)
   claim if are_steady(stacks, work) { result.is_steady(work) }
   claim every name: Text {
     if never_rose_in(stacks, name, work) { not result.blames(name, work) }
@@ -229,7 +218,7 @@ fn box_of(
 
     prove identical(group, calling(stacks, depth, callee_of(group, depth)))
     counts = total_of(group)
-    proof changes_add_up(group, work)
+    proof steady_stacks_add_up(group, work)
     callee = group[0].frames.get(depth) else {
       own = own.plus(counts)
       continue
@@ -265,7 +254,7 @@ fn box_of(
   proof sum_by_pieces(stacks, groups, stack => stack.counts.after)
   proof sum_by_pieces(stacks, groups, stack => own_part(stack, depth).before)
   proof sum_by_pieces(stacks, groups, stack => own_part(stack, depth).after)
-  proof changes_add_up(stacks, work)
+  proof steady_stacks_add_up(stacks, work)
   total = total_of(stacks)
   FlameBox { label, runs, own, total, children }
 }
@@ -281,11 +270,12 @@ fn runs_calling(
   if hidden.has(callee) { caller_runs } else { trail.then(callee).runs(counts) }
 }
 
-proof fn changes_add_up(stacks: [Stack], work: Work) {
+// Stacks that are each steady, or that each didn't rise, are the same way together.
+proof fn steady_stacks_add_up(stacks: [Stack], work: Work) {
   spec before = stacks.sum(stack => stack.counts.before)
   spec after = stacks.sum(stack => stack.counts.after)
   claim if are_steady(stacks, work) { after * work.before == before * work.after }
   claim if stacks.all(stack => not stack.rose(work)) { not work.rose(before, after) }
 
-  if stacks.size > 0 { changes_add_up(stacks[..stacks.size - 1], work) }
+  if stacks.size > 0 { steady_stacks_add_up(stacks[..stacks.size - 1], work) }
 }

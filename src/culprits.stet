@@ -5,7 +5,7 @@
 import ./comparison { Comparison }
 import ./counts { Counts, Work }
 import ./given { has_same_proportions, never_rose_itself }
-import ./stacks { Stack, after_in, are_steady, before_in, own_after, own_before }
+import ./stacks { Stack, after_in, before_in, never_rose_in, own_after, own_before }
 
 pub data Culprit { name: Text, own: Counts }
 
@@ -28,7 +28,7 @@ pub spec fn outranks(comparison: Comparison, first: Str, second: Str) -> Bool {
     or (own_growth(comparison, first) == own_growth(comparison, second) and first < second)
 }
 
-pub spec fn growth_in(culprits: [Culprit], work: Work) -> Int {
+pub spec fn combined_growth(culprits: [Culprit], work: Work) -> Int {
   culprits.sum(culprit => work.exact_growth(culprit.own))
 }
 
@@ -38,33 +38,15 @@ spec fn savings_in(functions: [MapEntry<Text, Counts>], work: Work) -> Int {
 }
 
 // How much longer the same work takes, in the units of `Work.growth`.
-pub spec fn overall_change(comparison: Comparison) -> Int {
+pub spec fn overall_growth(comparison: Comparison) -> Int {
   after_in(comparison.given) * comparison.measure.work.before
     - before_in(comparison.given) * comparison.measure.work.after
 }
 
 pub fn rank(comparison: Comparison) -> List<Culprit> {
-  // The culprits are exactly the functions whose own samples rose, per unit of work.
-  claim every culprit in result { own_samples_rose(comparison, culprit.name) }
+  // The ranking has just the functions whose own samples rose, with their exact counts, in order.
   claim every name: Text {
-    if own_samples_rose(comparison, name) { result.any(culprit => culprit.name == name) }
-  }
-
-  claim every culprit in result {
-    culprit.own.before == own_before(comparison.stacks, culprit.name)
-      and culprit.own.after == own_after(comparison.stacks, culprit.name)
-  }
-
-  claim every at in 1..result.size {
-    comparison.measure.work.growth(result[at - 1].own)
-      >= comparison.measure.work.growth(result[at].own)
-  }
-
-  // The counts and the order are also those of the profiles as they're given.
-  claim every later in 0..result.size {
-    every earlier in 0..later {
-      outranks(comparison, result[earlier].name, result[later].name)
-    }
+    result.any(culprit => culprit.name == name) == own_samples_rose(comparison, name)
   }
 
   claim every culprit in result {
@@ -72,40 +54,42 @@ pub fn rank(comparison: Comparison) -> List<Culprit> {
       and culprit.own.after == own_after(comparison.given, culprit.name)
   }
 
-  // A caller is never blamed for what it calls, and identical proportions have no culprit.
-  claim every culprit in result { not never_rose_itself(comparison, culprit.name) } by {
-    given.folding_invents_no_rise(comparison, culprit.name)
-    if never_rose_itself(comparison, culprit.name) {
-      no_rise_adds_up(comparison.stacks, comparison.measure.work, culprit.name)
+  claim every later in 0..result.size {
+    every earlier in 0..later {
+      outranks(comparison, result[earlier].name, result[later].name)
     }
   }
 
+  // A caller is never blamed for growth that belongs wholly to what it calls.
+  claim every culprit in result { not never_rose_itself(comparison, culprit.name) } by {
+    given.folding_invents_no_rise(comparison, culprit.name)
+    no_rise_adds_up(comparison.stacks, comparison.measure.work, culprit.name)
+  }
+
+  // Profiles with identical proportions show no change.
   claim if has_same_proportions(comparison) { result.size == 0 } by {
     given.folding_invents_no_change(comparison)
-    if result.size > 0 and has_same_proportions(comparison) {
+    if result.size > 0 {
       no_rise_adds_up(comparison.stacks, comparison.measure.work, result[0].name)
     }
   }
 
   // Whatever the others did, a function isn't ranked unless it takes longer for the work given.
   claim every culprit in result {
-    comparison.stated_work()
-      .rose(own_before(comparison.given, culprit.name), own_after(comparison.given, culprit.name))
+    comparison.stated_work().rose(culprit.own.before, culprit.own.after)
   } by {
-    if comparison.changed_alike() {
-      no_rise_adds_up(comparison.stacks, comparison.measure.work, culprit.name)
-    }
+    no_rise_adds_up(comparison.stacks, comparison.measure.work, culprit.name)
   }
 
-  // The culprits and the functions that shrank account for all of the change.
-  claim growth_in(result, comparison.measure.work)
+  // This is only a step toward the rule that the three sums add up, which is on `Report.new`.
+  claim combined_growth(result, comparison.measure.work)
       + savings_in(own_samples(comparison.stacks).entry_list(), comparison.measure.work)
-    == overall_change(comparison)
+    == overall_growth(comparison)
 
   work = comparison.measure.work
   var culprits = List<Culprit>()
   by_name = own_samples(comparison.stacks)
-  proof changes_add_up(by_name.entry_list(), work)
+  proof growth_and_savings_add_up(by_name.entry_list(), work)
   for name, own in by_name {
     invariant culprits.all_distinct(culprit => culprit.name)
     invariant every culprit in culprits {
@@ -120,7 +104,7 @@ pub fn rank(comparison: Comparison) -> List<Culprit> {
       }
     }
 
-    invariant growth_in(culprits, work)
+    invariant combined_growth(culprits, work)
         + _rest.entry_list().sum(entry => max(work.exact_growth(entry.value), 0))
       == by_name.entry_list().sum(entry => max(work.exact_growth(entry.value), 0))
 
@@ -148,11 +132,11 @@ pub data Sums { listed: i128, other: i128, savings: i128 }
 
 // `ranking` has all of the culprits, of which the first `top` are listed.
 pub fn add_up(comparison: Comparison, ranking: [Culprit], top: Size) -> Sums {
-  claim result.listed == growth_in(ranking.first_items(top), comparison.measure.work)
-  claim result.other == growth_in(ranking[min(top, ranking.size)..], comparison.measure.work)
+  claim result.listed == combined_growth(ranking.first_items(top), comparison.measure.work)
+  claim result.other == combined_growth(ranking[min(top, ranking.size)..], comparison.measure.work)
   claim result.savings
     == savings_in(own_samples(comparison.stacks).entry_list(), comparison.measure.work)
-  claim result.listed + result.other == growth_in(ranking, comparison.measure.work)
+  claim result.listed + result.other == combined_growth(ranking, comparison.measure.work)
 
   work = comparison.measure.work
   listed = ranking.first_items(top)
@@ -169,7 +153,7 @@ pub fn add_up(comparison: Comparison, ranking: [Culprit], top: Size) -> Sums {
 }
 
 fn growth_of(culprits: [Culprit], work: Work) -> i128 {
-  claim result == growth_in(culprits, work)
+  claim result == combined_growth(culprits, work)
 
   var total: i128 = 0
   for culprit in culprits { total += work.growth(culprit.own) }
@@ -202,41 +186,20 @@ fn own_samples(stacks: [Stack]) -> Map<Text, Counts> {
   by_name
 }
 
-// However much the functions that it calls have grown, a function isn't blamed unless a stack in
-// which it was the one running has.
-pub proof fn a_caller_is_never_blamed(comparison: Comparison, caller: Text) {
-  require every stack in comparison.stacks {
-    stack.frames.last() != caller or not stack.rose(comparison.measure.work)
-  }
-
-  claim every culprit in rank(comparison) { culprit.name != caller }
-
-  no_rise_adds_up(comparison.stacks, comparison.measure.work, caller)
-}
-
-pub proof fn same_proportions_have_no_culprit(comparison: Comparison) {
-  require are_steady(comparison.stacks, comparison.totals.as_work())
-
-  claim rank(comparison).size == 0
-
-  if rank(comparison).first() is some(culprit) {
-    a_caller_is_never_blamed(comparison, culprit.name)
-  }
-}
-
+// A function's own samples can't rise unless those of one of its stacks do.
 pub proof fn no_rise_adds_up(stacks: [Stack], work: Work, name: Text) {
-  require every stack in stacks { stack.frames.last() != name or not stack.rose(work) }
-
-  claim not work.rose(own_before(stacks, name), own_after(stacks, name))
+  claim if never_rose_in(stacks, name, work) {
+    not work.rose(own_before(stacks, name), own_after(stacks, name))
+  }
 
   if stacks.size > 0 { no_rise_adds_up(stacks[..stacks.size - 1], work, name) }
 }
 
-proof fn changes_add_up(entries: [MapEntry<Text, Counts>], work: Work) {
+proof fn growth_and_savings_add_up(entries: [MapEntry<Text, Counts>], work: Work) {
   claim entries.sum(entry => max(work.exact_growth(entry.value), 0))
       + entries.sum(entry => min(work.exact_growth(entry.value), 0))
     == entries.sum(entry => entry.value.after) * work.before
       - entries.sum(entry => entry.value.before) * work.after
 
-  if entries.size > 0 { changes_add_up(entries[..entries.size - 1], work) }
+  if entries.size > 0 { growth_and_savings_add_up(entries[..entries.size - 1], work) }
 }

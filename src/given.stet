@@ -5,7 +5,7 @@ import ./comparison { Comparison }
 import ./counts { Side, Work }
 import ./hiding { shortened }
 import ./recursion { passes_through_its_fold }
-import ./stacks { Stack, after_in, are_steady, before_in, folding_to, is_sampled }
+import ./stacks { Stack, after_in, are_steady, before_in, folding_to, is_sampled, never_rose_in }
 
 spec fn nothing() -> Set<Text> { Set() }
 
@@ -29,20 +29,27 @@ spec fn has_same_shares(comparison: Comparison, ignored: Set<Text>) -> Bool {
   }
 }
 
-// Whether each stack is the same share of both profiles, either as it's written or apart from
-// passing through hidden functions.
+// Whether each stack is the same share of both profiles, in any of three ways: as it's written,
+// apart from passing through hidden functions, or once it's folded too.
 pub spec fn has_same_proportions(comparison: Comparison) -> Bool {
-  has_same_shares(comparison, nothing()) or has_same_shares(comparison, comparison.hidden)
+  has_same_shares(comparison, nothing())
+    or has_same_shares(comparison, comparison.hidden)
+    or are_steady(comparison.stacks, comparison.totals.as_work())
 }
 
-// Whether no stack that ends in function `name`, as it's written, grew per unit of work. Those
-// in which `name` calls something else may have grown by any amount.
-pub spec fn never_rose_itself(comparison: Comparison, name: Text) -> Bool {
+spec fn never_rose_as_written(comparison: Comparison, name: Text) -> Bool {
   every line in comparison.given {
     if line.frames.last() == name {
       growth_in(lines_like(comparison.given, line, nothing()), comparison.stated_work()) <= 0
     }
   }
+}
+
+// Whether no stack that ends in function `name` grew, either as it's written or once it's folded.
+// Those in which `name` calls something else may have grown by any amount.
+pub spec fn never_rose_itself(comparison: Comparison, name: Text) -> Bool {
+  never_rose_as_written(comparison, name)
+    or never_rose_in(comparison.stacks, name, comparison.measure.work)
 }
 
 // A run made a call just if a folded stack that begins with it has samples, or folding dropped it.
@@ -113,7 +120,7 @@ pub proof fn folding_invents_no_change(comparison: Comparison) {
       and are_steady(comparison.stacks, comparison.measure.work)
   }
 
-  if has_same_proportions(comparison) {
+  if has_same_shares(comparison, nothing()) or has_same_shares(comparison, comparison.hidden) {
     ignored = if has_same_shares(comparison, nothing()) { nothing() } else { comparison.hidden }
     prove every stack in comparison.stacks { lengths.is_steady(stack.counts) } by {
       lines_add_up(comparison.given, comparison.hidden, ignored, lengths, stack.frames, 1)
@@ -124,12 +131,10 @@ pub proof fn folding_invents_no_change(comparison: Comparison) {
 
 pub proof fn folding_invents_no_rise(comparison: Comparison, name: Text) {
   spec work = comparison.measure.work
-  claim if never_rose_itself(comparison, name) {
-    every stack in comparison.stacks { stack.frames.last() != name or not stack.rose(work) }
-  }
+  claim if never_rose_itself(comparison, name) { never_rose_in(comparison.stacks, name, work) }
 
   // If everything changed alike, the measure is shares, and none of those rose.
-  if never_rose_itself(comparison, name) and not comparison.changed_alike() {
+  if never_rose_as_written(comparison, name) and not comparison.changed_alike() {
     prove every stack in comparison.stacks {
       if stack.frames.last() == name { not stack.rose(work) }
     } by {

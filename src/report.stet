@@ -60,9 +60,10 @@ pub fn Report.new(comparison: Comparison, top: Size) -> Report {
   // There are sums unless the measure is shares, and they add up to exactly the overall change.
   claim (result.sums is none) == (comparison.measure.basis is :shares)
   claim if result.sums is some(sums) {
-    sums.listed == culprits.growth_in(ranking.first_items(top), comparison.measure.work)
-      and sums.other == culprits.growth_in(ranking[result.findings.size..], comparison.measure.work)
-      and sums.listed + sums.other + sums.savings == culprits.overall_change(comparison)
+    sums.listed == culprits.combined_growth(ranking.first_items(top), comparison.measure.work)
+      and sums.other
+        == culprits.combined_growth(ranking[result.findings.size..], comparison.measure.work)
+      and sums.listed + sums.other + sums.savings == culprits.overall_growth(comparison)
   }
 
   claim result.vanished == vanished_calls(comparison).first_items(top)
@@ -137,9 +138,7 @@ proof fn a_culprit_rose_where_it_grew_most(comparison: Comparison, name: Text, w
   require grew_most_in(worst, name, comparison.stacks, comparison.measure.work)
   claim worst.rose(comparison.measure.work)
 
-  if not worst.rose(comparison.measure.work) {
-    culprits.no_rise_adds_up(comparison.stacks, comparison.measure.work, name)
-  }
+  culprits.no_rise_adds_up(comparison.stacks, comparison.measure.work, name)
 }
 
 // Each listed culprit's place, counting from 1.

@@ -72,6 +72,11 @@ pub spec fn are_steady(stacks: [Stack], work: Work) -> Bool {
   every stack in stacks { work.is_steady(stack.counts) }
 }
 
+// Whether function `name` was running in none of the stacks that rose.
+pub spec fn never_rose_in(stacks: [Stack], name: Text, work: Work) -> Bool {
+  every stack in stacks { stack.frames.last() != name or not stack.rose(work) }
+}
+
 // The stack that a line of a profile is drawn as. Hiding comes before folding.
 pub spec fn Stack.folded(self, hidden: Set<Text>) -> List<Text> {
   fold_of(shortened(@frames, hidden))
