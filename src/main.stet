@@ -8,6 +8,7 @@ import ./measure { Basis }
 import ./parsing
 import ./picture
 import ./report { Report }
+import ./summary { summarize }
 import ./tally { NoSamples, Tally, TooManySamples }
 import ./workload { NoWork }
 
@@ -151,7 +152,7 @@ fn run(options: Options) {
   {
     prints_ranking = should_print_ranking(options)
     io.save_or_print(options.out?.path(), add => add(svg))
-    if prints_ranking { io.with_stdout(add => add(report.text())) }
+    if prints_ranking { io.with_stdout(add => add(summarize(report))) }
   } catch e {
     fail Failure.write_failed("{e}")
   }

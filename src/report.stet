@@ -1,29 +1,34 @@
-// What a comparison found, as it's told to the user.
-import unicode
+// Finds what goes in the lists of culprits and vanished calls. Other modules write it out.
 import ./comparison { Comparison }
 import ./counts { Counts, Work }
-import ./culprits { Culprit, Sums, outranks, own_samples_rose }
+import ./culprits {
+  Sums, add_up, combined_growth, no_rise_adds_up, outranks, overall_growth, own_samples_rose, rank,
+}
 import ./measure { Measure }
 import ./stacks { Stack }
-import ./vanished { VanishedCall, vanished_calls }
-import ./wording
+import ./vanished { vanished_calls }
 import ./workload { Workload }
 
-// `callers` leads to the place where the culprit grew most.
-pub data Finding { culprit: Culprit, callers: List<Text>, may_be_noise: Bool }
+// A line of either list. A culprit has its own samples, and the `callers` under which it grew most.
+// A vanished call's `counts` include those of all that it called.
+pub data Finding { name: Text, counts: Counts, callers: List<Text>, may_be_noise: Bool }
+
+fn Finding.new(name: Str, counts: Counts, callers: [Text], measure: Measure) -> Finding {
+  Finding { name, counts, callers, may_be_noise: measure.may_be_noise(counts) }
+}
 
 // The counts include those that were left off the lists. The workload and the measure are the
 // Comparison's.
 pub type Report {
   pub readonly workload: Workload?,
   pub readonly measure: Measure,
-  pub readonly findings: List<Finding>,
+  pub readonly culprits: List<Finding>,
   pub readonly culprit_count: Size,
   pub readonly sums: Sums?,
-  pub readonly vanished: List<VanishedCall>,
+  pub readonly vanished: List<Finding>,
   pub readonly vanished_count: Size,
 }
-  claim @findings.all_distinct(finding => finding.culprit.name)
+  claim @culprits.all_distinct(finding => finding.name)
 
 // Whether function `name` is running in `stack`, and grew no more in any other.
 spec fn grew_most_in(stack: Stack, name: Text, stacks: [Stack], work: Work) -> Bool {
@@ -34,77 +39,89 @@ spec fn grew_most_in(stack: Stack, name: Text, stacks: [Stack], work: Work) -> B
 
 // Keeps the first `top` culprits, and as many vanished calls.
 pub fn Report.new(comparison: Comparison, top: Size) -> Report {
-  spec ranking = culprits.rank(comparison)
+  spec ranking = rank(comparison)
   claim result.workload == comparison.workload and result.measure == comparison.measure
-  claim result.culprit_count == ranking.size and result.findings.size == min(top, ranking.size)
-  claim every at, finding in result.findings { finding.culprit == ranking[at] }
+  claim result.culprit_count == ranking.size and result.culprits.size == min(top, ranking.size)
+  claim every at, finding in result.culprits {
+    finding.name == ranking[at].name and finding.counts == ranking[at].own
+  }
 
   // A function that grew is only left off a list that's full of those which outrank it.
   claim every name: Text {
     if own_samples_rose(comparison, name)
-        and not result.findings.any(finding => finding.culprit.name == name) {
-      result.findings.size == top
-        and every finding in result.findings { outranks(comparison, finding.culprit.name, name) }
+        and not result.culprits.any(finding => finding.name == name) {
+      result.culprits.size == top
+        and every finding in result.culprits { outranks(comparison, finding.name, name) }
     }
   }
 
   // "Grew most under" names a stack that was sampled, and in which the culprit did grow.
-  claim every finding in result.findings {
+  claim every finding in result.culprits {
     any stack in comparison.stacks {
-      stack.frames == finding.callers + [finding.culprit.name]
+      stack.frames == finding.callers + [finding.name]
         and stack.rose(comparison.measure.work)
-        and grew_most_in(stack, finding.culprit.name, comparison.stacks, comparison.measure.work)
+        and grew_most_in(stack, finding.name, comparison.stacks, comparison.measure.work)
     }
   }
 
   // There are sums unless the measure is shares, and they add up to exactly the overall change.
   claim (result.sums is none) == (comparison.measure.basis is :shares)
   claim if result.sums is some(sums) {
-    sums.listed == culprits.combined_growth(ranking.first_items(top), comparison.measure.work)
-      and sums.other
-        == culprits.combined_growth(ranking[result.findings.size..], comparison.measure.work)
-      and sums.listed + sums.other + sums.savings == culprits.overall_growth(comparison)
+    sums.listed == combined_growth(ranking.first_items(top), comparison.measure.work)
+      and sums.other == combined_growth(ranking[result.culprits.size..], comparison.measure.work)
+      and sums.listed + sums.other + sums.savings == overall_growth(comparison)
   }
 
-  claim result.vanished == vanished_calls(comparison).first_items(top)
-  claim result.vanished_count == vanished_calls(comparison).size
+  // The first `top` vanished calls are listed as they were found, and the rest are counted.
+  spec calls = vanished_calls(comparison)
+  claim result.vanished_count == calls.size and result.vanished.size == min(top, calls.size)
+  claim every at, finding in result.vanished {
+    finding.name == calls[at].name
+      and finding.callers == calls[at].callers
+      and finding.counts == Counts { before: calls[at].samples }
+  }
 
   measure = comparison.measure
-  ranked = culprits.rank(comparison)
+  ranked = rank(comparison)
   worst = worst_stacks(comparison)
   findings = ranked.first_items(top).map(culprit => {
     frames = comparison.stacks[worst[culprit.name]].frames
-    Finding {
-      culprit,
-      callers: frames[..frames.size - 1],
-      may_be_noise: measure.may_be_noise(culprit.own),
-    }
+    Finding(culprit.name, culprit.own, frames[..frames.size - 1], measure)
   })
 
-  prove every finding in findings {
-    worst.get(finding.culprit.name) is some(at)
-      and comparison.stacks[at].frames == finding.callers + [finding.culprit.name]
+  // No function outranks itself, so none is listed twice.
+  prove every later in 0..findings.size {
+    every earlier in 0..later {
+      outranks(comparison, findings[earlier].name, findings[later].name)
+    }
   }
 
   prove every finding in findings {
-    comparison.stacks[worst[finding.culprit.name]].rose(measure.work)
-  } by {
-    prove own_samples_rose(comparison, finding.culprit.name)
+    worst.get(finding.name) is some(at)
+      and comparison.stacks[at].frames == finding.callers + [finding.name]
+  }
+
+  prove every finding in findings { comparison.stacks[worst[finding.name]].rose(measure.work) } by {
+    prove own_samples_rose(comparison, finding.name)
     a_culprit_rose_where_it_grew_most(
       comparison,
-      finding.culprit.name,
-      comparison.stacks[worst[finding.culprit.name]],
+      finding.name,
+      comparison.stacks[worst[finding.name]],
     )
   }
 
   gone = vanished_calls(comparison)
+  vanished = gone.first_items(top).map(call => {
+    Finding(call.name, Counts { before: call.samples }, call.callers, measure)
+  })
+
   Report {
     workload: comparison.workload,
     measure,
-    findings,
+    culprits: findings,
     culprit_count: ranked.size,
-    sums: if measure.basis is :shares { none } else { culprits.add_up(comparison, ranked, top) },
-    vanished: gone.first_items(top),
+    sums: if measure.basis is :shares { none } else { add_up(comparison, ranked, top) },
+    vanished,
     vanished_count: gone.size,
   }
 }
@@ -138,88 +155,15 @@ proof fn a_culprit_rose_where_it_grew_most(comparison: Comparison, name: Text, w
   require grew_most_in(worst, name, comparison.stacks, comparison.measure.work)
   claim worst.rose(comparison.measure.work)
 
-  culprits.no_rise_adds_up(comparison.stacks, comparison.measure.work, name)
+  no_rise_adds_up(comparison.stacks, comparison.measure.work, name)
 }
 
 // Each listed culprit's place, counting from 1.
 pub fn Report.ranks(self) -> Map<Text, Int> {
-  claim every at, finding in @findings { result.get(finding.culprit.name) == at + 1 }
-  claim every name, place in result { @findings.get(place - 1)?.culprit.name == name }
+  claim every at, finding in @culprits { result.get(finding.name) == at + 1 }
+  claim every name, place in result { @culprits.get(place - 1)?.name == name }
 
   var ranks = Map<Text, Int>()
-  for at, finding in @findings { ranks[finding.culprit.name] = at + 1 }
+  for at, finding in @culprits { ranks[finding.name] = at + 1 }
   ranks
-}
-
-pub fn Report.culprits_heading(self) -> Text {
-  if @workload is some(workload) and workload.changed_alike {
-    return "Everything changed alike, so no function is ranked"
-  }
-
-  quantity = wording.quantity(@workload)
-  if @culprit_count == 0 { return "No function's own {quantity} grew" }
-  "Likely culprits, by growth in their own {quantity}{portion(@findings.size, @culprit_count)}"
-}
-
-// The line that follows the culprits. It's empty if they're measured in shares.
-pub fn Report.sums_sentences(self) -> List<Text> {
-  sums = @sums else return []
-  [
-    "Listed: {wording.change(@measure.change(sums.listed))}.",
-    "Other growth: {wording.change(@measure.change(sums.other))}.",
-    "Savings: {wording.change(@measure.change(sums.savings))}.",
-  ]
-}
-
-pub fn Report.vanished_heading(self) -> Text {
-  "Vanished calls{portion(@vanished.size, @vanished_count)}"
-}
-
-fn portion(shown: Size, all: Size) -> Text {
-  if shown == all { "" } else { " ({shown.with_commas()} of {all.with_commas()})" }
-}
-
-pub fn Report.text(self) -> Text {
-  var text = "{wording.run_lengths(@measure.totals)}\n"
-  if @workload is some(workload) {
-    text.add("{wording.work_sentence(workload)} {wording.time_sentence(workload)}\n")
-  }
-
-  text.add("\n{@culprits_heading()}\n")
-  if @findings.size > 0 { text.add(@culprits_table()) }
-  if @sums is not none { text.add("{@sums_sentences().join(" ")}\n") }
-  if @vanished_count > 0 { text.add("\n{@vanished_heading()}\n") }
-  if @vanished.size > 0 { text.add(@vanished_table()) }
-  text
-}
-
-fn Report.culprits_table(self) -> Text {
-  var rows: List<List<Text>> = [["#", "change", "before", "after", "function", "grew most under"]]
-  for at, finding in @findings {
-    culprit = finding.culprit
-    rows.push([
-      "{at + 1}",
-      wording.change(@measure.change_in(culprit.own)),
-      wording.percent(@measure.part(culprit.own, :before)),
-      wording.percent(@measure.part(culprit.own, :after)),
-      "{culprit.name}{wording.remark(finding.may_be_noise)}",
-      wording.callers(finding.callers),
-    ])
-  }
-
-  unicode.format_table(rows, [:right, :right, :right, :right])
-}
-
-fn Report.vanished_table(self) -> Text {
-  var rows: List<List<Text>> = [["before", "function", "was under"]]
-  for call in @vanished {
-    total = Counts { before: call.samples }
-    rows.push([
-      wording.percent(@measure.part(total, :before)),
-      "{call.name}{wording.remark(@measure.may_be_noise(total))}",
-      wording.callers(call.callers),
-    ])
-  }
-
-  unicode.format_table(rows, [:right])
 }

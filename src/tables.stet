@@ -1,11 +1,10 @@
-// The lists of culprits and vanished calls, which go below the graph.
+// Draws the lists of culprits and vanished calls, which go below the graph.
 import markup
-import ./counts { Counts }
 import ./drawing { fit, fit_end, margin, pixels }
+import ./lists { Row }
 import ./measure { Measure }
 import ./report { Finding, Report }
 import ./shades { Shade }
-import ./vanished { VanishedCall }
 import ./wording
 
 const line_height = 20
@@ -31,19 +30,19 @@ pub type Tables {
 // `width` is the whole picture's.
 pub fn draw(report: Report, top: Int, width: Int) -> Tables {
   var tables = Tables { lines: [], y: top, measure: report.measure, width }
-  tables.add_heading(report.culprits_heading())
-  if report.findings.first() is some(first) {
-    tables.add_column_names("grew most under")
-    for at, finding in report.findings { tables.add_finding(at + 1, finding, first) }
+  tables.add_heading(lists.culprits_heading(report))
+  if report.culprits.first() is some(first) {
+    tables.add_column_names(lists.culprit_column_names())
+    for at, culprit in report.culprits { tables.add_culprit(at + 1, culprit, first) }
   }
 
-  for line in drawing.wrap(report.sums_sentences(), F64(width - 2 * margin)) {
+  for line in drawing.wrap(lists.sums_sentences(report), F64(width - 2 * margin)) {
     tables.add_line(line)
   }
 
-  if report.vanished_count > 0 { tables.add_heading(report.vanished_heading()) }
+  if report.vanished_count > 0 { tables.add_heading(lists.vanished_heading(report)) }
   if report.vanished.size > 0 {
-    tables.add_column_names("was under")
+    tables.add_column_names(lists.vanished_column_names())
     for call in report.vanished { tables.add_vanished(call) }
   }
 
@@ -60,69 +59,38 @@ fn Tables.add_line(edit self, line: Str) {
   @lines.push("<text class='note' x='{margin}' y='{@y}'>{line}</text>\n")
 }
 
-fn Tables.add_column_names(edit self, last: Str) {
+fn Tables.add_column_names(edit self, names: Row) {
   @y += line_height
-  cells = @cells(Row {
-    change: "change",
-    before: "before",
-    after: "after",
-    name: "function",
-    callers: last,
-  })
-
-  @lines.push("<g class='note'>{cells}</g>\n")
+  @lines.push("<g class='note'>{@cells(names)}</g>\n")
 }
 
-// The bar's length is in proportion to that of the `first` finding.
-fn Tables.add_finding(edit self, rank: Int, finding: Finding, first: Finding) {
+// The bar's length is in proportion to that of the `first` culprit.
+fn Tables.add_culprit(edit self, rank: Int, culprit: Finding, first: Finding) {
   @y += line_height
-  culprit = finding.culprit
-  change = @measure.change_in(culprit.own)
-  length = bar_length * change.to_float() / @measure.change_in(first.culprit.own).to_float()
-  shade = if finding.may_be_noise { Shade.grew } else { Shade.grew_most }
-  cells = @cells(Row {
-    change: wording.change(change, is_brief: true),
-    before: wording.percent(@measure.part(culprit.own, :before)),
-    after: wording.percent(@measure.part(culprit.own, :after), is_brief: true),
-    name: culprit.name,
-    remark: wording.remark(finding.may_be_noise),
-    callers: wording.callers(finding.callers),
-  })
-
+  change = @measure.change_in(culprit.counts)
+  length = bar_length * change.to_float() / @measure.change_in(first.counts).to_float()
+  shade = if culprit.may_be_noise { Shade.grew } else { Shade.grew_most }
   @lines.push("""
     <g class="culprit"><title>{culprit.name}
-    own: {wording.samples(culprit.own, @measure)}</title>
+    own: {wording.samples(culprit.counts, @measure)}</title>
     <text class="number" x="{rank_end}" y="{@y}">#{rank}</text>
     <rect x="{bar_start}" y="{@y - 10}" width="{pixels(length)}" height="12" fill="{shade.fill}"/>
-    {cells}</g>
+    {@cells(Row.of(culprit, @measure, is_brief: true))}</g>
 
     """)
 }
 
-fn Tables.add_vanished(edit self, call: VanishedCall) {
+fn Tables.add_vanished(edit self, call: Finding) {
   @y += line_height
-  total = Counts { before: call.samples }
-  cells = @cells(Row {
-    change: wording.change(@measure.change_in(total)),
-    before: wording.percent(@measure.part(total, :before)),
-    after: wording.percent(@measure.part(total, :after)),
-    name: call.name,
-    remark: wording.remark(@measure.may_be_noise(total)),
-    callers: wording.callers(call.callers),
-  })
-
   @lines.push("""
     <g class="lost"><title>{call.name}
-    total: {wording.samples(total, @measure)}</title>
-    {cells}</g>
+    total: {wording.samples(call.counts, @measure)}</title>
+    {@cells(Row.of(call, @measure, is_brief: true))}</g>
 
     """)
 }
 
-// A long `name` is cut short, but the `remark` after it never is.
-data Row { change: Text, before: Text, after: Text, name: Text, remark: Text = "", callers: Text }
-
-// The name and the callers share the width that the numbers leave.
+// The name and the callers share the width that the numbers leave, and are cut short to fit.
 fn Tables.cells(self, row: Row) -> Html {
   half = (@width - margin - name_start) / 2
   name_room = F64(half - margin) - F64(row.remark.size) * drawing.char_width

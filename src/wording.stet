@@ -76,11 +76,6 @@ pub fn time_sentence(workload: Workload) -> Text {
   "The same work takes {percent(overall)} {direction} time."
 }
 
-// What goes after a name in either list.
-pub fn remark(may_be_noise: Bool) -> Str {
-  if may_be_noise { " (may be noise)" } else { "" }
-}
-
 // The nearest callers come last, so if there are many, those are the ones to show.
 pub fn callers(frames: [Text]) -> Text {
   shown = 4
