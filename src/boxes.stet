@@ -10,10 +10,17 @@ import ./stacks { Stack, after_in, are_in_order, are_steady, before_in, never_ro
 // `merged` stands for that many tiny children of one caller, and all that they call.
 pub type Label = all | function(Text) | merged(Size)
 
-// `runs` may include one in which the box has no samples, because they were folded into a caller.
+// Whether a call was made in both runs, only before or only after. A run may have made it and still
+// have no samples in its box, because they were folded into a caller.
+pub type Status = kept | vanished | new
+
+fn status_of(runs: Runs) -> Status {
+  if not runs.after { :vanished } else if not runs.before { :new } else { :kept }
+}
+
 pub type FlameBox {
   pub readonly label: Label,
-  pub readonly runs: Runs,
+  pub readonly status: Status,
   pub readonly own: Counts,
   pub readonly total: Counts,
   pub readonly children: List<FlameBox>,
@@ -241,7 +248,7 @@ fn box_of(
   if tiny_count > 0 {
     children.push(FlameBox {
       label: :merged(tiny_count),
-      runs: tiny_runs,
+      status: status_of(tiny_runs),
       own: tiny,
       total: tiny,
       children: [],
@@ -256,7 +263,7 @@ fn box_of(
   proof sum_by_pieces(stacks, groups, stack => own_part(stack, depth).after)
   proof steady_stacks_add_up(stacks, work)
   total = total_of(stacks)
-  FlameBox { label, runs, own, total, children }
+  FlameBox { label, status: status_of(runs), own, total, children }
 }
 
 // The runs that made this call. A hidden function may be passed through wherever its caller ran.

@@ -6,17 +6,11 @@ import ./counts { Counts, Work }
 import ./drawing { fit, margin, pixels }
 import ./measure { Measure }
 import ./shades { Shade }
+import ./thin { Remedy }
 import ./wording
 
 const row_height = 20
 const label_padding = 4.0
-
-// A white outline would cover over a fifth of a box that's narrower than this. There it's made
-// clear, and not left out, so that the box is still easy to hover over.
-const min_outlined_width = 4.0
-
-// The color of a vanished box's outline in the style sheet.
-const vanished_color = "#8f9bb3"
 
 // `left` is all of the samples to the box's left. Its edges come from those exact counts, so
 // rounding can't build up along a row, or push a child past the edge of its caller.
@@ -113,20 +107,13 @@ pub fn Graph.draw(self, top: Int, ranks: Map<Text, Int>) -> List<Html> {
     y = top + @height() - (placed.row + 1) * row_height
     width = @measure.totals.width(box.total) * F64(@width)
     shade = shades.shade_of(box, @measure.work)
-    lines.push(@draw_box(box, x, y, width, shade, ranks))
-    if blended_color(box, width, shade) is some(color) { blend.add(x, y, width, color) }
+    remedy = thin.remedy_for(width, box.status, shade)
+    lines.push(@draw_box(box, x, y, width, shade, remedy, ranks))
+    if remedy.blend_color is some(color) { blend.add(x, y, width, color) }
   }
 
   lines.append(blend.draw(row_height))
   lines
-}
-
-// The color that a box adds to the blend, if it's too thin to show by itself. A vanished box has a
-// dark outline, which shows unless it's given no width at all.
-fn blended_color(box: FlameBox, width: F64, shade: Shade) -> Str? {
-  if width >= 1.0 { return none }
-  if box.runs.after { return shade.fill }
-  if pixels(width) == pixels(0.0) { vanished_color } else { none }
 }
 
 fn Graph.draw_box(
@@ -136,11 +123,12 @@ fn Graph.draw_box(
   y: Int,
   width: F64,
   shade: Shade,
+  remedy: Remedy,
   ranks: Map<Text, Int>,
 ) -> Html {
   // The style sheet draws a vanished box hatched, in place of its shade.
-  class = if box.runs.after { "box" } else { "box vanished" }
-  rect_class: Str? = if box.runs.after and width < min_outlined_width { "thin" } else { none }
+  class = if box.status is :vanished { "box vanished" } else { "box" }
+  rect_class: Str? = if remedy.has_clear_outline { "thin" } else { none }
 
   text = label_text(name_of(box), rank_of(box, @measure.work, ranks), width - label_padding - 1.0)
   label: Html = if text.is_empty() {
@@ -186,12 +174,10 @@ fn name_of(box: FlameBox) -> Text {
 }
 
 fn tooltip(box: FlameBox, measure: Measure) -> Text {
-  remark = if not box.runs.after {
-    " (vanished)"
-  } else if not box.runs.before {
-    " (new)"
-  } else {
-    ""
+  remark = match box.status {
+    :kept => ""
+    :vanished => " (vanished)"
+    :new => " (new)"
   }
 
   "{name_of(box)}{remark}\ntotal: {wording.samples(box.total, measure)}\nown: {wording.samples(box.own, measure)}"

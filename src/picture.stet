@@ -6,6 +6,7 @@ import ./drawing { columns_in, fit, margin, wrap }
 import ./graph { Graph }
 import ./report { Report }
 import ./shades { Shade }
+import ./style
 import ./tables
 import ./wording
 
@@ -14,7 +15,6 @@ pub type Width = Int where 900 <= it <= 1_000_000, "has to be from 900 to 1,000,
 
 pub data Settings { title: Text, width: Width, min_box_width: Size }
 
-const style: Html = embed "style.html"
 const first_note_y = 56
 const note_height = 18
 
@@ -30,7 +30,7 @@ pub fn draw(comparison: Comparison, report: Report, settings: Settings) -> Text 
 
   image: Html = """
     <svg xmlns="http://www.w3.org/2000/svg" width="{settings.width}" height="{height}" viewBox="0 0 {settings.width} {height}">
-    {style}<rect width="100%" height="100%" fill="#ffffff"/>
+    {style.sheet}<rect width="100%" height="100%" fill="#ffffff"/>
     {heading(notes, settings)}{legend(report, legend_y)}{graph.draw(graph_top, report.ranks())}{lists.lines}</svg>
 
     """
