@@ -105,7 +105,7 @@ directly on its caller. With `--hide traced`, `main;traced;load;traced;parse` is
 - **"(may be noise)"** after a culprit or a vanished call means that sampling alone could explain it.
 
 ## Limits
-- **Depth.** A stack may be 100,000 calls deep after folding. At about 119,000, the program runs out
+- **Depth.** A stack may be 100,000 calls deep after folding. At about 199,000, the program runs out
   of stack space, exits with 101 and saves nothing.
 - **Pipes.** `-o` refuses to replace a profile, but a pipe doesn't say where its bytes came from. So
   `cat before | flamediff - after -o before` does replace it.

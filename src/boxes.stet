@@ -147,134 +147,203 @@ pub fn build(comparison: Comparison, min_width: MinWidth) -> FlameBox {
     given.folding_invents_no_rise(comparison, name)
   }
 
-  runs = Runs { before: true, after: true }
-  trail = comparison.dropped.trail()
-  box_of(:all, runs, trail, comparison.stacks, 0, comparison.measure, comparison.hidden, min_width)
-}
-
-// `stacks` are those that pass through the box, which stands for their first `depth` frames.
-// `trail` has followed those frames.
-fn box_of(
-  label: Label,
-  runs: Runs,
-  trail: Trail,
-  stacks: [Stack],
-  depth: Size,
-  measure: Measure,
-  hidden: Set<Text>,
-  min_width: MinWidth,
-) -> FlameBox {
-  spec totals = measure.totals
-  spec work = measure.work
-  proved require are_in_order(stacks) and begin_alike(stacks, depth)
-  proved require if label is :function(name) {
-    depth > 0 and every stack in stacks { stack.frames[depth - 1] == name }
+  builder = Builder { measure: comparison.measure, hidden: comparison.hidden, min_width }
+  root = Call {
+    label: :all,
+    runs: Runs { before: true, after: true },
+    trail: comparison.dropped.trail(),
+    depth: 0,
+    stacks: comparison.stacks,
   }
 
+  builder.box_of(root, builder.split(root))
+}
+
+// What's the same for every box of the tree.
+data Builder { measure: Measure, hidden: read Set<Text>, min_width: MinWidth }
+
+// What a box stands for. `trail` has followed the `depth` frames that the `stacks` begin with.
+data Call { label: Label, runs: Runs, trail: Trail, depth: Size, stacks: [Stack] }
+
+spec fn Call.is_sound(self) -> Bool {
+  are_in_order(@stacks)
+    and begin_alike(@stacks, @depth)
+    and if @label is :function(name) {
+      @depth > 0 and every stack in @stacks { stack.frames[@depth - 1] == name }
+    }
+}
+
+// This calls itself once for each frame of a stack, so the room that it takes limits their depth.
+// That's why its callers split the call. If `split` were only called here, it would be inlined.
+fn Builder.box_of(self, call: Call, parts: Parts) -> FlameBox {
+  spec totals = @measure.totals
+  spec work = @measure.work
+  spec stacks = call.stacks
+  proved require call.is_sound() and @are_parts_of(parts, call)
+
   // These are the steps toward the rules on `build`, for one box and all that rest on it.
-  claim result.label == label and result.shows(stacks, depth, totals, min_width)
+  claim result.label == call.label and result.shows(stacks, call.depth, totals, @min_width)
   claim if are_steady(stacks, work) { result.is_steady(work) }
   claim every name: Text {
     if never_rose_in(stacks, name, work) { not result.blames(name, work) }
   }
 
-  var own = Counts {}, children = List<FlameBox>()
-  var tiny = Counts {}, tiny_runs = Runs {}, tiny_count: Size = 0
-  groups = branches(stacks, depth)
+  var children = List<FlameBox>()
+  for done, callee in parts.wide {
+    invariant children.size == done
+    invariant every at, child in children {
+      child.label == parts.wide[at].label
+        and child.shows(parts.wide[at].stacks, call.depth + 1, totals, @min_width)
+    }
+
+    invariant children.sum(child => child.total.before)
+      == parts.wide[..done].sum(each => before_in(each.stacks))
+    invariant children.sum(child => child.total.after)
+      == parts.wide[..done].sum(each => after_in(each.stacks))
+    invariant if are_steady(stacks, work) {
+      every child in children { child.is_steady(work) }
+    }
+
+    invariant every name: Text {
+      if never_rose_in(stacks, name, work) {
+        every child in children { not child.blames(name, work) }
+      }
+    }
+
+    children.push(@box_of(callee, @split(callee)))
+  }
+
+  prove has_wide_callees(children, stacks, call.depth, totals, @min_width)
+  if parts.tiny.count > 0 { children.push(parts.tiny.box()) }
+  prove has_wide_callees(children, stacks, call.depth, totals, @min_width)
+  prove are_left_to_right(children)
+  proof steady_stacks_add_up(stacks, work)
+  FlameBox {
+    label: call.label,
+    status: status_of(call.runs),
+    own: parts.own,
+    total: total_of(call.stacks),
+    children,
+  }
+}
+
+// A call's samples: its own, those of each callee that gets a box, and those of the rest.
+data Parts { own: Counts, wide: List<Call>, tiny: TinyCalls }
+
+data TinyCalls { count: Size = 0, runs: Runs = Runs {}, total: Counts = Counts {} }
+
+fn TinyCalls.box(self) -> FlameBox {
+  FlameBox {
+    label: :merged(@count),
+    status: status_of(@runs),
+    own: @total,
+    total: @total,
+    children: [],
+  }
+}
+
+// Whether these are some of the caller's callees, in order, and each is wide enough for a box.
+spec fn Builder.are_wide_callees(self, callees: [Call], caller: Call) -> Bool {
+  (every callee in callees {
+    callee.is_sound()
+      and callee.depth == caller.depth + 1
+      and callee.label is :function(name)
+      and identical(callee.stacks, calling(caller.stacks, caller.depth, name))
+      and deserves_box(callee.stacks, @measure.totals, @min_width)
+  })
+    and every right in 0..callees.size {
+      every left in 0..right { callees[left].label.is_left_of(callees[right].label) }
+    }
+}
+
+spec fn Builder.are_parts_of(self, parts: Parts, call: Call) -> Bool {
+  Parts { own, wide, tiny } = parts
+  Call { stacks, depth, .. } = call
+  work = @measure.work
+  own.before == stacks.sum(stack => own_part(stack, depth).before)
+    and own.after == stacks.sum(stack => own_part(stack, depth).after)
+    and before_in(stacks)
+      == own.before + tiny.total.before + wide.sum(each => before_in(each.stacks))
+    and after_in(stacks) == own.after + tiny.total.after + wide.sum(each => after_in(each.stacks))
+    and (tiny.count > 0 or tiny.total == Counts {})
+    and @are_wide_callees(wide, call)
+    and (every stack in stacks {
+      if stack.frames.get(depth) is some(name)
+          and deserves_box(calling(stacks, depth, name), @measure.totals, @min_width) {
+        any callee in wide { callee.label == :function(name) }
+      }
+    })
+    and (if are_steady(stacks, work) { work.is_steady(own) and work.is_steady(tiny.total) })
+    and if call.label is :function(name) and never_rose_in(stacks, name, work) {
+      not work.rose(own.before, own.after)
+    }
+}
+
+fn Builder.split(self, call: Call) -> Parts {
+  spec totals = @measure.totals
+  spec work = @measure.work
+  spec stacks = call.stacks
+  spec depth = call.depth
+  proved require call.is_sound()
+  claim @are_parts_of(result, call)
+
+  var own = Counts {}, wide = List<Call>(), tiny = TinyCalls {}
+  groups = branches(call.stacks, call.depth)
   for done, group in groups {
-    invariant own.before + tiny.before + children.sum(child => child.total.before)
+    invariant own.before + tiny.total.before + wide.sum(callee => before_in(callee.stacks))
       == groups[..done].sum(each => each.sum(stack => stack.counts.before))
-    invariant own.after + tiny.after + children.sum(child => child.total.after)
+    invariant own.after + tiny.total.after + wide.sum(callee => after_in(callee.stacks))
       == groups[..done].sum(each => each.sum(stack => stack.counts.after))
     invariant own.before
       == groups[..done].sum(each => each.sum(stack => own_part(stack, depth).before))
     invariant own.after
       == groups[..done].sum(each => each.sum(stack => own_part(stack, depth).after))
-    invariant if tiny_count == 0 { tiny == Counts {} }
-    invariant if are_steady(stacks, work) {
-      work.is_steady(own)
-        and work.is_steady(tiny)
-        and every child in children { child.is_steady(work) }
+    invariant if tiny.count == 0 { tiny.total == Counts {} }
+    invariant if are_steady(stacks, work) { work.is_steady(own) and work.is_steady(tiny.total) }
+    invariant if call.label is :function(name) and never_rose_in(stacks, name, work) {
+      not work.rose(own.before, own.after)
     }
 
-    invariant every name: Text {
-      if never_rose_in(stacks, name, work) {
-        not (label == :function(name) and work.rose(own.before, own.after))
-          and every child in children { not child.blames(name, work) }
-      }
-    }
-
-    invariant every child in children {
-      child.label is :function(name)
-        and deserves_box(calling(stacks, depth, name), totals, min_width)
-        and child.shows(calling(stacks, depth, name), depth + 1, totals, min_width)
-    }
-
-    invariant are_left_to_right(children)
-    invariant every child in children {
-      child.label is :function(name)
+    invariant @are_wide_callees(wide, call)
+    invariant every callee in wide {
+      callee.label is :function(name)
         and every later in done..groups.size { comes_before(name, callee_of(groups[later], depth)) }
     }
 
     invariant every earlier in 0..done {
       if callee_of(groups[earlier], depth) is some(name)
-          and deserves_box(groups[earlier], totals, min_width) {
-        any child in children { child.label == :function(name) }
+          and deserves_box(groups[earlier], totals, @min_width) {
+        any callee in wide { callee.label == :function(name) }
       }
     }
 
     prove identical(group, calling(stacks, depth, callee_of(group, depth)))
     counts = total_of(group)
     proof steady_stacks_add_up(group, work)
-    callee = group[0].frames.get(depth) else {
+    name = group[0].frames.get(call.depth) else {
       own = own.plus(counts)
       continue
     }
 
-    if is_tiny(counts, measure.totals, min_width) {
-      tiny = tiny.plus(counts)
-      tiny_runs = tiny_runs.plus(runs_calling(callee, counts, runs, trail, hidden))
-      tiny_count += 1
+    // A hidden function may be passed through wherever its caller ran.
+    trail = call.trail.then(name)
+    runs = if @hidden.has(name) { call.runs } else { trail.runs(counts) }
+    if is_tiny(counts, @measure.totals, @min_width) {
+      tiny = TinyCalls {
+        count: tiny.count + 1,
+        runs: tiny.runs.plus(runs),
+        total: tiny.total.plus(counts),
+      }
     } else {
-      callee_runs = runs_calling(callee, counts, runs, trail, hidden)
-      next = trail.then(callee)
-      children.push(
-        box_of(:function(callee), callee_runs, next, group, depth + 1, measure, hidden, min_width)
-      )
+      wide.push(Call { label: :function(name), runs, trail, depth: call.depth + 1, stacks: group })
     }
   }
 
-  prove has_wide_callees(children, stacks, depth, totals, min_width)
-  if tiny_count > 0 {
-    children.push(FlameBox {
-      label: :merged(tiny_count),
-      status: status_of(tiny_runs),
-      own: tiny,
-      total: tiny,
-      children: [],
-    })
-  }
-
-  prove has_wide_callees(children, stacks, depth, totals, min_width)
-  prove are_left_to_right(children)
   proof sum_by_pieces(stacks, groups, stack => stack.counts.before)
   proof sum_by_pieces(stacks, groups, stack => stack.counts.after)
   proof sum_by_pieces(stacks, groups, stack => own_part(stack, depth).before)
   proof sum_by_pieces(stacks, groups, stack => own_part(stack, depth).after)
-  proof steady_stacks_add_up(stacks, work)
-  total = total_of(stacks)
-  FlameBox { label, status: status_of(runs), own, total, children }
-}
-
-// The runs that made this call. A hidden function may be passed through wherever its caller ran.
-fn runs_calling(
-  callee: Text,
-  counts: Counts,
-  caller_runs: Runs,
-  trail: Trail,
-  hidden: Set<Text>,
-) -> Runs {
-  if hidden.has(callee) { caller_runs } else { trail.then(callee).runs(counts) }
+  Parts { own, wide, tiny }
 }
 
 // Stacks that are each steady, or that each didn't rise, are the same way together.
