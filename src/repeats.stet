@@ -58,7 +58,8 @@ spec fn Suspect.is_true_of(self, frames: [Text]) -> Bool {
   differs(frames, @settled, @period) and differs(frames, @latest, @period)
 }
 
-fn Suspect.repeats_at_end(edit self, frames: [Text]) -> Bool {
+// Whether a run of this length now comes twice at the end.
+fn Suspect.is_confirmed(edit self, frames: [Text]) -> Bool {
   proved require @is_true_of(frames)
   claim @period == old @period and @settled == old @settled and @is_true_of(frames)
   claim result == repeats(frames, frames.size, @period)
@@ -89,12 +90,16 @@ spec fn Band.is_true_of(self, frames: [Text]) -> Bool {
     }
 }
 
-// This takes time by the band's length, so what it learns has to last while the stack rises or
-// falls by a fair part of that. It leaves out the newest frames, and always looks as far ahead.
-// There are few suspects, since two that were within `slack` of each other would make a repeat.
-fn Band.measure(edit self, frames: [Text]) {
+// Finds the band's suspects afresh. That takes time by the band's length, so what it learns has to
+// last while the stack rises or falls by a fair part of that. It leaves out the newest `slack`
+// frames so that the stack can fall that far, and it can rise by `shortest` less twice the slack.
+fn Band.survey(edit self, frames: [Text]) {
   claim @shortest == old @shortest and @is_true_of(frames) and frames.size <= @safe_depth
 
+  // The slack only affects the speed. With more, the stack can fall further but not rise as far,
+  // and at a half it couldn't rise at all. With less, there are more suspects to follow at each
+  // frame, since only two that are within `slack` of each other would have made a repeat already.
+  // An eighth allows a rise of three quarters of `shortest`, and at most eight suspects.
   slack = @shortest / 8
   @seen = max(frames.size - 1 - slack, 0)
   @safe_depth = @seen + @shortest - slack
@@ -106,15 +111,15 @@ fn Band.measure(edit self, frames: [Text]) {
 }
 
 // Returns the length of the shortest run in the band that comes twice at the end.
-fn Band.repeat_at_end(edit self, frames: [Text]) -> Size? {
+fn Band.shortest_repeat(edit self, frames: [Text]) -> Size? {
   proved require frames.size > 0 and @is_true_of(frames)
   claim @shortest == old @shortest and @is_true_of(frames)
   claim if result is some(period) { repeats(frames, frames.size, period) }
   claim has_no_repeat_at_end(frames, @shortest, result else (2 * @shortest))
 
-  if frames.size > @safe_depth { @measure(frames) }
+  if frames.size > @safe_depth { @survey(frames) }
   for edit suspect in @suspects {
-    if suspect.repeats_at_end(frames) { return suspect.period }
+    if suspect.is_confirmed(frames) { return suspect.period }
   }
 
   none
@@ -150,7 +155,7 @@ spec fn are_bands_of(bands: [Band], frames: [Text]) -> Bool {
 }
 
 // Returns the length of the shortest run of frames that comes twice at the end.
-fn repeat_at_end(frames: [Text], edit bands: [Band]) -> Size? {
+fn search_bands(frames: [Text], edit bands: [Band]) -> Size? {
   proved require frames.size > 0 and are_bands_of(bands, frames)
   claim are_bands_of(bands, frames)
   claim every at, band in bands { band.shortest == (old bands)[at].shortest }
@@ -160,7 +165,7 @@ fn repeat_at_end(frames: [Text], edit bands: [Band]) -> Size? {
   for at in 0..bands.size {
     invariant has_no_repeat_at_end(frames, 1, if at == 0 { 1 } else { 2 * bands[at - 1].shortest })
 
-    if bands[at].repeat_at_end(frames) is some(period) { return period }
+    if bands[at].shortest_repeat(frames) is some(period) { return period }
   }
 
   none
@@ -183,7 +188,7 @@ pub fn Folding.push(edit self, name: Text) {
   shortest = next_period(@bands)
   if 2 * shortest <= @frames.size { @bands.push(Band { shortest }) }
 
-  period = repeat_at_end(@frames, edit @bands) else return
+  period = search_bands(@frames, edit @bands) else return
   depth = @frames.size - period
   for edit band in @bands { band.forget_above(proof_only(@frames), depth) }
   @frames.truncate(depth)
