@@ -8,6 +8,9 @@ import ./workload { Workload }
 
 const brief_size = 7
 
+// A percentage is a part with its point moved this many places to the right.
+const percent_shift = 2
+
 // A part of the whole, without its sign. One that isn't zero is never written as zero. If it
 // `is_brief`, the number has at most `brief_size` characters.
 pub fn percent(part: Fraction, is_brief: Bool = false) -> Text {
@@ -24,25 +27,33 @@ pub fn change(part: Fraction, is_brief: Bool = false) -> Text {
 // Each form is rounded from the exact part, and not from a longer form.
 fn magnitude(part: Fraction, is_brief: Bool) -> Text {
   if part.is_under_one_in(10_000) { return "<0.01" }
-  digits = rounded_digits(part, 4).pad_start(3, '0')
-  full = "{digits[..digits.size - 2]}.{digits[digits.size - 2..]}"
+  hundredths = percent_digits(part, decimals: 2).pad_start(3, '0')
+  point = hundredths.size - 2
+  full = "{hundredths[..point]}.{hundredths[point..]}"
   if not is_brief or full.size <= brief_size { return full }
-  whole = rounded_digits(part, 2)
+  whole = percent_digits(part, decimals: 0)
   if whole.size <= brief_size { whole } else { with_exponent(part) }
 }
 
-// The digits of the part once it's rounded to that many decimal `places`, without the point.
-fn rounded_digits(part: Fraction, places: Int) -> Text {
+// The digits of the part as a percentage that's rounded to so many `decimals`, without the point.
+fn percent_digits(part: Fraction, decimals: Int) -> Text {
+  // Multiplying by 100 could overflow, so the part itself is rounded, to give the same digits.
+  places = decimals + percent_shift
   (wholes, rest) = part.rounded(10.pow(places))
   if wholes == 0 { "{rest}" } else { "{wholes}{Int(rest).zero_pad(places)}" }
 }
 
-// Rounds a long percentage to three digits. The fourth decides that, so the rest are just cut off.
+// Writes a part of at least 1 as a percentage with three digits, such as 1.23e7.
 fn with_exponent(part: Fraction) -> Text {
-  digits = "{part.numerator.abs() / part.denominator}00"
-  first_four = digits[..4].parse_digits(10) else panic("a number begins with digits")
-  rounded = "{(first_four + 5) / 10}"  // This has a fourth digit if 9995 or more was rounded up.
-  "{rounded[..1]}.{rounded[1..3]}e{digits.size - 4 + rounded.size}"
+  var mantissa = part, exponent = percent_shift
+  while mantissa.numerator.abs() / 10 >= mantissa.denominator {
+    mantissa.denominator *= 10
+    exponent += 1
+  }
+
+  (ones, hundredths) = mantissa.rounded(100)
+  if ones == 10 { return "1.00e{exponent + 1}" }  // It was 9.995 or more.
+  "{ones}.{Int(hundredths).zero_pad(2)}e{exponent}"
 }
 
 pub fn samples(counts: Counts, measure: Measure) -> Text {
