@@ -36,7 +36,8 @@ Growth is in a function's share of its run or, given the work, in its samples pe
 - `--work B:A` takes two whole numbers from 1 to 2^63 - 1, in digits alone.
 - These exit with 2, save nothing, and name the option or the function in their message: a malformed
   `--work`, `--work` together with `--unchanged`, and an `--unchanged` function that's hidden or has no
-  samples in one of the profiles. All but the last are refused before either profile is read.
+  samples in one of the profiles. Except for that lack of samples, they're refused before either
+  profile is read.
 - `-o` refuses to replace a profile even by a link, or if it's read as `- < FILE`. If it leads to
   standard output, as /dev/stdout does, only the picture is printed.
 
