@@ -3,8 +3,7 @@ import ./measure { Measure }
 import ./report { Finding, Report }
 import ./wording
 
-// The cells of one line. `remark` follows the name, and is apart from it so that it's never cut
-// off.
+// The cells of one line. A long `name` may be cut short, but the `remark` after it never is.
 pub data Row {
   change: Text,
   before: Text,
