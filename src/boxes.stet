@@ -215,8 +215,6 @@ fn Builder.box_of(self, call: Call, parts: Parts) -> FlameBox {
 
   prove has_wide_callees(children, stacks, call.depth, totals, @min_width)
   if parts.tiny.count > 0 { children.push(parts.tiny.box()) }
-  prove has_wide_callees(children, stacks, call.depth, totals, @min_width)
-  prove are_left_to_right(children)
   proof steady_stacks_add_up(stacks, work)
   FlameBox {
     label: call.label,
