@@ -213,4 +213,33 @@ proof fn one_stack_apart(
   prove every line in lines {
     if are_alike(line, removed, ignored) { line.folded(hidden) == removed.folded(hidden) }
   }
+
+  // So each sum can be split in two, one line at a time.
+  sums_split(lines, hidden, ignored, removed, frames, line => line.counts.before)
+  sums_split(lines, hidden, ignored, removed, frames, line => line.counts.after)
+}
+
+proof fn sums_split(
+  lines: [Stack],
+  hidden: Set<Text>,
+  ignored: Set<Text>,
+  removed: Stack,
+  frames: [Text],
+  count: fn(Stack) -> Int,
+) {
+  require every line in lines {
+    if are_alike(line, removed, ignored) { line.folded(hidden) == removed.folded(hidden) }
+  }
+
+  claim folding_to(lines, hidden, frames).sum(count)
+    == folding_to(lines_unlike(lines, removed, ignored), hidden, frames).sum(count)
+      + if removed.folded(hidden) == frames {
+        lines_like(lines, removed, ignored).sum(count)
+      } else {
+        0
+      }
+
+  if lines.size > 0 {
+    sums_split(lines[..lines.size - 1], hidden, ignored, removed, frames, count)
+  }
 }

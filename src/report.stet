@@ -89,12 +89,15 @@ pub fn Report.new(comparison: Comparison, top: Size) -> Report {
     Finding(culprit.name, culprit.own, frames[..frames.size - 1], measure)
   })
 
-  // No function outranks itself, so none is listed twice.
+  // They keep the ranking's order.
   prove every later in 0..findings.size {
     every earlier in 0..later {
       outranks(comparison, findings[earlier].name, findings[later].name)
     }
   }
+
+  // No function outranks itself, so none is listed twice.
+  prove findings.all_distinct(finding => finding.name)
 
   prove every finding in findings {
     worst.get(finding.name) is some(at)
