@@ -105,7 +105,6 @@ pub fn Report.new(comparison: Comparison, top: Size) -> Report {
   }
 
   prove every finding in findings { comparison.stacks[worst[finding.name]].rose(measure.work) } by {
-    prove own_samples_rose(comparison, finding.name)
     a_culprit_rose_where_it_grew_most(
       comparison,
       finding.name,
